@@ -1,0 +1,3 @@
+# stackdepth
+
+Bounds each task's stack use from its machine code. See SPEC.md.
