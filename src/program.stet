@@ -1,0 +1,31 @@
+// What the machine code says about each function: how deep its own frame gets, and what it calls.
+import ./isa { Address }
+
+// A position in a list of functions.
+pub type FunctionId = Size
+
+// A frame's size includes its return address.
+pub data Function {
+  entry: Address,
+  peak: Size,        // the largest that its frame gets
+  peak_at: Address,  // the instruction that makes it so
+  calls: List<Call> = [],
+  problems: List<Problem> = [],
+}
+
+// `held` is the size of the caller's frame while the callee runs. A tail call holds nothing, since
+// the callee takes over the return address.
+pub data Call { site: Address, callee: FunctionId, held: Size }
+
+// A reason that a function has no bound.
+pub data Problem { site: Address, kind: ProblemKind }
+
+pub table ProblemKind | explanation: Str {
+  no_targets          | "an indirect call or jump has no target list"
+  illegal             | "the word isn't an instruction"
+  no_destination      | "it goes on at an address that's unaligned or outside the image"
+  stack_pointer_set   | "the stack pointer is set from a register"
+  uneven_depth        | "two paths meet with different amounts on the stack"
+  pops_return_address | "it pops more than it pushed"
+  leaves_frame        | "it returns or tail-calls without popping all that it pushed"
+}

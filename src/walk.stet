@@ -1,0 +1,167 @@
+// Follows every path through every function that can be reached, visiting each of a function's
+// instructions once.
+//
+// The code after a call is only followed once the callee is known to return, because what comes
+// after a call that never returns may be data, or another function. So functions are walked side by
+// side, from a list of work, and nothing here is recursive.
+import ./isa { Address, Image, Target, return_address_size, word_size }
+import ./program { Call, Function, FunctionId, Problem, ProblemKind }
+
+// A place in a function, and the size of its frame on getting there.
+data Position { function: FunctionId, address: Address, depth: Size }
+
+type Work = follow(Position) | resume_after(Position) | mark_returning(FunctionId)
+
+// Until a function is known to return, this holds the work that has to wait for that.
+type Return = not_seen(List<Work>) | seen
+
+// A function's first visit to an instruction. A depth of 0 means that nothing has visited it.
+data Visit { function: u32, depth: Size }
+
+type Walk {
+  image: read Image,
+  functions: List<Function> = [],
+  returns: List<Return> = [],
+  ids: Map<Address, FunctionId> = Map(),
+  work: List<Work> = [],
+
+  // Nearly every instruction is in just one function, so the first to reach it has a slot for its
+  // word. Any other that jumps into the same code uses the map.
+  first_visits: List<Visit>,
+  later_visits: Map<(FunctionId, Address), Size> = Map(),
+
+  // Many paths can meet at one place, but that's one problem.
+  uneven_places: Set<(FunctionId, Address)> = Set(),
+}
+
+// Returns the functions that can be reached from the entries.
+pub fn find_functions(image: Image, entries: [Address]) -> List<Function> {
+  require entries.all(entry => image.has_word(entry))
+
+  unvisited = Visit { function: 0, depth: 0 }
+  var walk = Walk { image, first_visits: List.filled(image.bytes.size / word_size, unvisited) }
+  for entry in entries { _ = walk.function_at(entry) }
+  while walk.work.pop() is some(next) {
+    match next {
+      :follow(position) => walk.follow(position)
+      :resume_after(call) => walk.jump(call, :direct(call.address + word_size))
+      :mark_returning(function) => walk.mark_returning(function)
+    }
+  }
+
+  take walk.functions
+}
+
+// Returns the function that starts here, and plans to walk it if it's new.
+fn Walk.function_at(edit self, entry: Address) -> FunctionId {
+  id = @ids.get_or_insert(entry, @functions.size)
+  if id == @functions.size {
+    @functions.push(Function { entry, peak: return_address_size, peak_at: entry })
+    @returns.push(:not_seen([]))
+    @work.push(:follow(Position { function: id, address: entry, depth: return_address_size }))
+  }
+
+  id
+}
+
+// Follows straight-line code until it ends, or joins a path that has been followed.
+fn Walk.follow(edit self, start: Position) {
+  var here = start
+  while @is_first_visit(here) {
+    instruction = @image.fetch(here.address) else return @report(here, :illegal)
+    match instruction {
+      :work => {}
+      :grow(size) => {
+        here.depth += size
+        edit function = @functions[here.function]
+        if here.depth > function.peak {
+          (function.peak, function.peak_at) = (here.depth, here.address)
+        }
+      }
+      :shrink(size) => {
+        if here.depth - size < return_address_size { return @report(here, :pops_return_address) }
+        here.depth -= size
+      }
+      :set_stack_pointer => return @report(here, :stack_pointer_set)
+      :branch(destination) => @jump(here, :direct(destination))
+      :jump(target) => return @jump(here, target)
+      :call(target) => return @enter(here, target, here.depth, :resume_after(here))
+      :tail_call(target) => return @tail_call(here, target)
+      :ret => return if @has_empty_frame(here) { @mark_returning(here.function) }
+      :halt => return
+    }
+
+    if not @can_reach(here, here.address + word_size) { return }
+    here.address += word_size
+  }
+}
+
+// Records a visit. If it's not the first, it has to find the stack as the first one did.
+fn Walk.is_first_visit(edit self, here: Position) -> Bool {
+  edit first = @first_visits[here.address / word_size]
+  if first.depth == 0 {
+    first = Visit { function: u32(here.function), depth: here.depth }
+    return true
+  }
+
+  place = (here.function, here.address)
+  earlier_depth: Size? = if first.function == here.function {
+    first.depth
+  } else {
+    @later_visits.get(place)
+  }
+
+  if earlier_depth is none {
+    @later_visits[place] = here.depth
+    return true
+  }
+
+  if earlier_depth != here.depth and @uneven_places.add(place) { @report(here, :uneven_depth) }
+  false
+}
+
+fn Walk.jump(edit self, here: Position, target: Target) {
+  :direct(address) = target else return @report(here, :no_targets)
+  if @can_reach(here, address) { @work.push(:follow(Position { ..here, address })) }
+}
+
+fn Walk.tail_call(edit self, here: Position, target: Target) {
+  if @has_empty_frame(here) { @enter(here, target, 0, :mark_returning(here.function)) }
+}
+
+// Records a call of either kind, and the work to do if it returns.
+fn Walk.enter(edit self, here: Position, target: Target, held: Size, on_return: Work) {
+  :direct(entry) = target else {
+    // The answer is unknown already. Going on finds the other lists that are missing.
+    @work.push(on_return)
+    return @report(here, :no_targets)
+  }
+
+  if not @can_reach(here, entry) { return }
+  callee = @function_at(entry)
+  @functions[here.function].calls.push(Call { site: here.address, callee, held })
+  match edit @returns[callee] {
+    :not_seen(waiting) => waiting.push(on_return)
+    :seen => @work.push(on_return)
+  }
+}
+
+fn Walk.mark_returning(edit self, function: FunctionId) {
+  if replace(edit @returns[function], :seen) is :not_seen(waiting) { @work.extend(waiting) }
+}
+
+// Whether only the return address is left, as it has to be to leave. If not, that's a problem.
+fn Walk.has_empty_frame(edit self, here: Position) -> Bool {
+  if here.depth != return_address_size { @report(here, :leaves_frame) }
+  here.depth == return_address_size
+}
+
+// Whether the instruction here has somewhere to go. If not, that's a problem.
+fn Walk.can_reach(edit self, here: Position, destination: Address) -> Bool {
+  if not @image.has_word(destination) { @report(here, :no_destination) }
+  @image.has_word(destination)
+}
+
+fn Walk.report(edit self, here: Position, kind: ProblemKind) {
+  @functions[here.function].problems.push(Problem { site: here.address, kind })
+}
