@@ -21,6 +21,7 @@ pub data Call { site: Address, callee: FunctionId, held: Size }
 pub data Problem { site: Address, kind: ProblemKind }
 
 pub table ProblemKind | explanation: Str {
+  no_limit            | "a recursive call has no limit"
   no_targets          | "an indirect call or jump has no target list"
   illegal             | "the word isn't an instruction"
   no_destination      | "it goes on at an address that's unaligned or outside the image"

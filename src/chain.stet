@@ -1,0 +1,21 @@
+// A list of stack frames and their total, which is what gets printed.
+import ./program { Call, FunctionId }
+
+// Sizes and limits from the input multiply, so a total may not fit in an Int.
+pub type ByteCount = i128
+
+pub data Frame { size: Size, use: Use }
+
+pub type Use = calling(FunctionId, Call) | at_peak(FunctionId)
+
+// The outermost frame is first.
+pub type Chain { pub readonly frames: List<Frame> = [], pub readonly bytes: ByteCount = 0 }
+  // The frames add up exactly to the total.
+  claim @bytes == @frames.sum(frame => frame.size)
+
+pub fn Chain.new() -> Chain { Chain {} }
+
+pub fn Chain.push(edit self, frame: Frame) {
+  @frames.push(frame)
+  @bytes += frame.size
+}
