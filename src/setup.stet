@@ -1,0 +1,81 @@
+// Reads the task file, in which the engineer says what the image can't. README.md has its format.
+import ./isa { Address, Image, address_text }
+
+pub data Setup { names: Map<Address, Text> = Map(), tasks: List<Address> = [] }
+
+// A mistake in the whole file has no line.
+pub data Error { line_number: Int?, message: Text }
+
+// A mistake in the line that's being read.
+data Mistake { message: Text }
+
+type Reader { image: read Image, addresses: Map<Text, Address> = Map(), setup: Setup = Setup {} }
+
+pub fn parse(text: Str, image: Image) -> Setup {
+  var reader = Reader { image }
+
+  // Names are read first, so that the order of the lines doesn't matter.
+  each_line(text, words => if words[0] == "function" { reader.read_name(words) })
+  each_line(text, words => if words[0] != "function" { reader.read_fact(words) })
+  if reader.setup.tasks.is_empty() { fail Error { line_number: none, message: "there's no task" } }
+
+  take reader.setup
+}
+
+// Calls `read` with the words of each line that has any, apart from its comment.
+fn each_line(text: Str, read: fn([Str]) fails Mistake) {
+  for index, line in text.lines() {
+    words = line.cut('#').0.words().list()
+    if words.is_empty() { continue }
+    read(words) catch mistake {
+      fail Error { line_number: index + 1, message: mistake.message }
+    }
+  }
+}
+
+fn Reader.read_name(edit self, words: [Str]) {
+  [_, name, where_it_is] = words else fail Mistake { message: "expected `function NAME ADDRESS`" }
+  if name[0].is_digit() or not name.bytes.all(byte => byte is '!'..='~') {
+    fail Mistake { message: "a name has to be printable ASCII, and not start with a digit" }
+  }
+
+  if @addresses.has(name) { fail Mistake { message: "{name} is already defined" } }
+  address = @address(where_it_is)
+  @addresses[name] = address
+
+  // A linker can give one function several names. The first is the one that's printed.
+  _ = @setup.names.get_or_insert(address, name)
+}
+
+fn Reader.read_fact(edit self, words: [Str]) {
+  match words[0] {
+    "task" => @read_task(words)
+    else => fail Mistake { message: "{words[0]} isn't a kind of line" }
+  }
+}
+
+fn Reader.read_task(edit self, words: [Str]) {
+  [_, function] = words else fail Mistake { message: "expected `task FUNCTION`" }
+  @setup.tasks.push(@location(function))
+}
+
+// A place in the code is given by a name or an address.
+fn Reader.location(self, word: Str) -> Address {
+  if word[0].is_digit() { return @address(word) }
+  @addresses.get(word) else fail Mistake { message: "no function is named {word}" }
+}
+
+fn Reader.address(self, word: Str) -> Address {
+  number = word.strip_prefix("0x")?.parse_digits(16)
+    else fail Mistake { message: "{word} isn't an address, such as 0x1a0" }
+  if not @image.has_word(number) {
+    fail Mistake { message: "{word} is unaligned or outside the image" }
+  }
+
+  number
+}
+
+// A function's name, or its address if it has none.
+pub fn Setup.name(self, entry: Address) -> Text {
+  if @names.get(entry) is some(name) { name } else { address_text(entry) }
+}

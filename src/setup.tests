@@ -1,0 +1,39 @@
+import ./assembler { assemble }
+
+fn setup_of(text: Str) -> Setup {
+  parse(text, assemble("work; call r; jump r; tail r; ret").image)
+}
+
+// The line of the mistake, and its message.
+fn mistake_in(text: Str) -> Text {
+  _ = setup_of(text) catch e { return "{e.line_number else 0}: {e.message}" }
+  "none"
+}
+
+test "a task is given by name or address, in any order, among comments and blank lines" {
+  setup = setup_of("# Tasks\r\n\r\ntask idle  # runs last\r\n\ttask 0x0C\r\nfunction idle 0x10")
+  expect setup.tasks == [16, 12]
+  expect setup.name(16) == "idle" and setup.name(12) == "0x00000c"
+}
+
+test "a function with two names is printed by the first" {
+  setup = setup_of("function a 0x4\nfunction b 0x4\ntask b")
+  expect setup.tasks == [4] and setup.name(4) == "a"
+}
+
+test mistake_in {
+  ""                               => "0: there's no task"
+  "task 0x0\nTask 0x4"             => "2: Task isn't a kind of line"
+  "task"                           => "1: expected `task FUNCTION`"
+  "task 0x0 0x4"                   => "1: expected `task FUNCTION`"
+  "task main"                      => "1: no function is named main"
+  "task 16"                        => "1: 16 isn't an address, such as 0x1a0"
+  "task 0x"                        => "1: 0x isn't an address, such as 0x1a0"
+  "task 0x10000000000000000"       => "1: 0x10000000000000000 isn't an address, such as 0x1a0"
+  "task 0x2"                       => "1: 0x2 is unaligned or outside the image"
+  "task 0x14"                      => "1: 0x14 is unaligned or outside the image"
+  "function f"                     => "1: expected `function NAME ADDRESS`"
+  "function f 0x0\nfunction f 0x4" => "2: f is already defined"
+  "function 0x0 f"                 => "1: a name has to be printable ASCII, and not start with a digit"
+  "function a\u{1b} 0x0"           => "1: a name has to be printable ASCII, and not start with a digit"
+}
