@@ -2,7 +2,9 @@ import ./assembler { assemble }
 import ./walk
 
 // The function at address 0 is number 0.
-fn bounds_of(source: Str) -> Bounds { solve(walk.find_functions(assemble(source).image, [0])) }
+fn bounds_of(source: Str) -> Bounds {
+  solve(walk.find_functions(assemble(source).image, [0]).functions)
+}
 
 fn frame_sizes(source: Str) -> List<Int> {
   bounds = bounds_of(source)

@@ -1,1 +1,58 @@
-fn main() {}
+import cli
+import io
+import system
+import ./analysis
+import ./isa { Image }
+import ./report { Report }
+import ./setup { Setup }
+
+// Bounds each task's stack use, from a Wren processor's IMAGE and a file of TASKS.
+//
+// Exits with 0 if every task has a bound, 1 if any is unknown, and 2 if the input can't be used.
+data Options { image: cli.File, tasks: cli.File }
+
+Options is cli.Cli { image as "IMAGE", tasks as "TASKS" }
+
+fn main() -> u8 {
+  options = cli.read<Options>("stackdepth") catch e { return cli.report(e) }
+  image = read_image(options.image) catch e { return complain(2, "{e}") }
+  tasks = read_setup(options.tasks, image) catch e {
+    return match e {
+      io.Error(reason) => complain(2, "{reason}")
+      setup.Error(mistake) => {
+        line = if mistake.line_number is some(number) { ":{number}" } else { "" }
+        complain(2, "{options.tasks.text()}{line}: {mistake.message}")
+      }
+    }
+  }
+
+  is_bounded = print_report(image, tasks) catch e { return complain(3, "output was lost: {e}") }
+  if is_bounded { 0 } else { 1 }
+}
+
+fn read_image(file: cli.File) -> Image {
+  Image { bytes: io.read(file.path(), max_bytes: isa.max_image_size) }
+}
+
+fn read_setup(file: cli.File, image: Image) -> Setup {
+  setup.parse(io.read_text(file.path()), image)
+}
+
+// Returns whether every task has a bound.
+fn print_report(image: Image, tasks: Setup) -> Bool {
+  found = analysis.analyze(image, tasks)
+  report = Report { setup: tasks, functions: found.functions() }
+  var is_bounded = true
+  for index, task in tasks.tasks {
+    answer = found.answer(task)
+    if answer is :unknown(_) { is_bounded = false }
+    io.write_stdout("{if index > 0 { "\n" } else { "" }}{report.task(tasks.name(task), answer)}")
+  }
+
+  io.write_stdout(report.problems())
+  is_bounded
+}
+
+fn complain(exit_code: u8, message: Str) -> u8 {
+  io.report(exit_code, "stackdepth: {system.unquoted_line(message)}")
+}

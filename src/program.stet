@@ -4,6 +4,8 @@ import ./isa { Address }
 // A position in a list of functions.
 pub type FunctionId = Size
 
+pub data Program { functions: List<Function> = [], ids: Map<Address, FunctionId> = Map() }
+
 // A frame's size includes its return address.
 pub data Function {
   entry: Address,

@@ -5,7 +5,7 @@
 // after a call that never returns may be data, or another function. So functions are walked side by
 // side, from a list of work, and nothing here is recursive.
 import ./isa { Address, Image, Target, return_address_size, word_size }
-import ./program { Call, Function, FunctionId, Problem, ProblemKind }
+import ./program { Call, Function, FunctionId, Problem, ProblemKind, Program }
 
 // A place in a function, and the size of its frame on getting there.
 data Position { function: FunctionId, address: Address, depth: Size }
@@ -35,7 +35,7 @@ type Walk {
 }
 
 // Returns the functions that can be reached from the entries.
-pub fn find_functions(image: Image, entries: [Address]) -> List<Function> {
+pub fn find_functions(image: Image, entries: [Address]) -> Program {
   require entries.all(entry => image.has_word(entry))
 
   unvisited = Visit { function: 0, depth: 0 }
@@ -49,7 +49,7 @@ pub fn find_functions(image: Image, entries: [Address]) -> List<Function> {
     }
   }
 
-  take walk.functions
+  Program { functions: take walk.functions, ids: take walk.ids }
 }
 
 // Returns the function that starts here, and plans to walk it if it's new.

@@ -1,7 +1,9 @@
 import ./assembler { assemble }
 
 // The first function starts at address 0.
-fn functions_of(source: Str) -> List<Function> { find_functions(assemble(source).image, [0]) }
+fn functions_of(source: Str) -> List<Function> {
+  find_functions(assemble(source).image, [0]).functions
+}
 
 fn problems_of(source: Str) -> List<(Int, ProblemKind)> {
   functions_of(source).flat_map(function => function.problems.map(it => (Int(it.site), it.kind)))

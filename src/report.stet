@@ -1,0 +1,50 @@
+// The text that the command prints.
+import ./analysis { Answer }
+import ./chain { Frame }
+import ./isa { address_text }
+import ./program { Function, FunctionId }
+import ./setup { Setup }
+
+const size_column_width = 8
+
+pub data Report { setup: read Setup, functions: [Function] }
+
+pub fn Report.task(self, name: Str, answer: Answer) -> Text {
+  match answer {
+    :bounded(chain) => {
+      var text = "task {name}: {chain.bytes} bytes\n"
+      for frame in chain.frames {
+        text.add("{"{frame.size}".pad_start(size_column_width)}  {@describe(frame)}\n")
+      }
+
+      text
+    }
+    :unknown(path) => "task {name}: unknown, because of {path.map(id => @name(id)).join(" > ")}\n"
+  }
+}
+
+fn Report.describe(self, frame: Frame) -> Text {
+  match frame.use {
+    :calling(id, call) => {
+      verb = if call.held == 0 { "tail-calls" } else { "calls" }
+      "{@name(id)} {verb} {@name(call.callee)} at {address_text(call.site)}"
+    }
+    :at_peak(id) => "{@name(id)} is deepest at {address_text(@functions[id].peak_at)}"
+  }
+}
+
+// Lists every problem, so that they can all be mended at once. It's empty if there are none.
+pub fn Report.problems(self) -> Text {
+  var problems = @functions.flat_map(function => function.problems.map(it => (it, function.entry)))
+  if problems.is_empty() { return "" }
+
+  problems.sort_by(((problem, entry)) => (problem.site, entry))
+  var text = "\nproblems:\n"
+  for (problem, entry) in problems {
+    text.add("  {address_text(problem.site)} in {@setup.name(entry)}: {problem.kind.explanation}\n")
+  }
+
+  text
+}
+
+fn Report.name(self, id: FunctionId) -> Text { @setup.name(@functions[id].entry) }
