@@ -1,28 +1,64 @@
 // Puts the steps together, to give an answer for each task.
 import ./bounds { Bounds }
-import ./chain { Chain }
-import ./isa { Address, Image }
+import ./chain { Chain, Frame }
+import ./interrupts { Handler }
+import ./isa { Address, Image, interrupt_entry_size }
 import ./program { Function, FunctionId }
-import ./setup { Setup }
+import ./setup { Interrupt, Setup }
 import ./walk
 
-// An unknown answer has a series of calls that leads to a function with a problem.
+// An unknown answer has a series of calls, from the task or a handler, to a function with a
+// problem.
 pub type Answer = bounded(Chain) | unknown(List<FunctionId>)
 
-pub type Analysis { ids: Map<Address, FunctionId>, bounds: Bounds }
+// Every task has the same interrupts on top of it, so `pileup` is worked out once.
+pub type Analysis {
+  ids: Map<Address, FunctionId>,
+  bounds: Bounds,
+  pileup: Answer = :bounded(Chain()),
+}
 
 pub fn analyze(image: Image, setup: Setup) -> Analysis {
-  found = walk.find_functions(image, setup.tasks)
-  Analysis { ids: take found.ids, bounds: bounds.solve(take found.functions) }
+  found = walk.find_functions(image, setup.tasks + setup.interrupts.map(it => it.handler))
+  var analysis = Analysis { ids: take found.ids, bounds: bounds.solve(take found.functions) }
+  analysis.pileup = analysis.pile_up(setup.interrupts)
+  analysis
 }
 
 pub fn Analysis.functions(self) -> [Function] { @bounds.functions }
 
 pub fn Analysis.answer(self, task: Address) -> Answer {
-  id = @ids.get(task) else panic("every task was walked")
+  id = @id_of(task)
   if @bounds.of(id) is none { return :unknown(@bounds.path_to_problem(id)) }
+  :bounded(handler_frames) = @pileup else return @pileup
 
   var frames = Chain()
   @bounds.add_frames(id, edit frames)
+  for frame in handler_frames.frames { frames.push(frame) }
   :bounded(frames)
+}
+
+fn Analysis.pile_up(self, sources: [Interrupt]) -> Answer {
+  var handlers = List<Handler>()
+  for source in sources {
+    function = @id_of(source.handler)
+    bytes = @bounds.of(function) else return :unknown(@bounds.path_to_problem(function))
+    handlers.push(Handler { function, priority: source.priority, bytes })
+  }
+
+  var frames = Chain()
+  for handler in interrupts.worst_pileup(handlers) {
+    frames.push(Frame {
+      size: interrupt_entry_size,
+      use: :entering_handler(handler.function, handler.priority),
+    })
+
+    @bounds.add_frames(handler.function, edit frames)
+  }
+
+  :bounded(frames)
+}
+
+fn Analysis.id_of(self, entry: Address) -> FunctionId {
+  @ids.get(entry) else panic("every task and handler was walked")
 }

@@ -1,4 +1,5 @@
 // A list of stack frames and their total, which is what gets printed.
+import ./isa { Priority }
 import ./program { Call, FunctionId }
 
 // Sizes and limits from the input multiply, so a total may not fit in an Int.
@@ -6,7 +7,10 @@ pub type ByteCount = i128
 
 pub data Frame { size: Size, use: Use }
 
-pub type Use = calling(FunctionId, Call) | at_peak(FunctionId)
+pub type Use =
+  | calling(FunctionId, Call)
+  | at_peak(FunctionId)
+  | entering_handler(FunctionId, Priority)
 
 // The outermost frame is first.
 pub type Chain { pub readonly frames: List<Frame> = [], pub readonly bytes: ByteCount = 0 }

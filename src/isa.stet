@@ -11,7 +11,14 @@ pub const max_image_size = 1 << 24
 // A call pushes the address to return to. A task or a handler starts with one on its stack too.
 pub const return_address_size = 4
 
+// On an interrupt, the processor pushes the status word and r0 to r3, and then calls the handler.
+pub const interrupt_entry_size = 20
+
 const register_count = 16
+
+// A handler is only interrupted by one with a higher priority. Tasks run below them all.
+pub const max_priority = 255
+pub type Priority = Int where 1 <= it <= max_priority
 
 // The processor's memory, from address 0.
 pub data Image { bytes: List<u8> } where bytes.size <= max_image_size

@@ -61,6 +61,36 @@ test "an unknown task says why, and doesn't spoil the others" with scenarios {
     """)
 }
 
+test "the heaviest handler of each priority is added to the task" with scenarios {
+  source = """
+    main: reserve 16; halt
+    uart: push 1; call log; pop 1; ret
+    spi: push 3; pop 3; ret
+    tick: ret
+    log: reserve 8; release 8; ret
+    """
+  tasks = "task main\ninterrupt tick 9\ninterrupt spi 2\ninterrupt uart 2"
+  expect run(source, tasks) == printed(0, """
+    task main: 84 bytes
+          20  main is deepest at 0x000000
+          20  interrupt at priority 2 enters uart
+           8  uart calls log at 0x00000c
+          12  log is deepest at 0x000028
+          20  interrupt at priority 9 enters tick
+           4  tick is deepest at 0x000024
+    """)
+}
+
+test "an unknown handler makes every task unknown" with scenarios {
+  source = "main: halt; light: setsp r; heavy: reserve 99; halt"
+  expect run(source, "task main\ninterrupt heavy 1\ninterrupt light 1") == printed(1, """
+    task main: unknown, because of light
+
+    problems:
+      0x000004 in light: the stack pointer is set from a register
+    """)
+}
+
 test "a mistake in the task file is reported with its line" with scenarios {
   expect run("main: halt", "\ntask mian") == refused("tasks:2: no function is named mian")
 }

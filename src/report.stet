@@ -30,6 +30,7 @@ fn Report.describe(self, frame: Frame) -> Text {
       "{@name(id)} {verb} {@name(call.callee)} at {address_text(call.site)}"
     }
     :at_peak(id) => "{@name(id)} is deepest at {address_text(@functions[id].peak_at)}"
+    :entering_handler(id, priority) => "interrupt at priority {priority} enters {@name(id)}"
   }
 }
 

@@ -1,7 +1,13 @@
 // Reads the task file, in which the engineer says what the image can't. README.md has its format.
-import ./isa { Address, Image, address_text }
+import ./isa { Address, Image, Priority, address_text, max_priority }
 
-pub data Setup { names: Map<Address, Text> = Map(), tasks: List<Address> = [] }
+pub data Setup {
+  names: Map<Address, Text> = Map(),
+  tasks: List<Address> = [],
+  interrupts: List<Interrupt> = [],
+}
+
+pub data Interrupt { handler: Address, priority: Priority }
 
 // A mistake in the whole file has no line.
 pub data Error { line_number: Int?, message: Text }
@@ -50,6 +56,7 @@ fn Reader.read_name(edit self, words: [Str]) {
 fn Reader.read_fact(edit self, words: [Str]) {
   match words[0] {
     "task" => @read_task(words)
+    "interrupt" => @read_interrupt(words)
     else => fail Mistake { message: "{words[0]} isn't a kind of line" }
   }
 }
@@ -57,6 +64,14 @@ fn Reader.read_fact(edit self, words: [Str]) {
 fn Reader.read_task(edit self, words: [Str]) {
   [_, function] = words else fail Mistake { message: "expected `task FUNCTION`" }
   @setup.tasks.push(@location(function))
+}
+
+fn Reader.read_interrupt(edit self, words: [Str]) {
+  [_, function, level] = words
+    else fail Mistake { message: "expected `interrupt FUNCTION PRIORITY`" }
+  priority = count_up_to(max_priority, level)
+    else fail Mistake { message: "a priority has to be from 1 to {max_priority}" }
+  @setup.interrupts.push(Interrupt { handler: @location(function), priority })
 }
 
 // A place in the code is given by a name or an address.
@@ -73,6 +88,10 @@ fn Reader.address(self, word: Str) -> Address {
   }
 
   number
+}
+
+fn count_up_to(most: Int, word: Str) -> Int? {
+  if word.parse_digits(10) is some(number) and 1 <= number <= most { number } else { none }
 }
 
 // A function's name, or its address if it has none.

@@ -21,7 +21,16 @@ test "a function with two names is printed by the first" {
   expect setup.tasks == [4] and setup.name(4) == "a"
 }
 
+test "a handler may serve several priorities" {
+  expect setup_of("task 0x0\ninterrupt 0x4 255\ninterrupt 0x4 1").interrupts
+    == [Interrupt { handler: 4, priority: 255 }, Interrupt { handler: 4, priority: 1 }]
+}
+
 test mistake_in {
+  "interrupt 0x0"                  => "1: expected `interrupt FUNCTION PRIORITY`"
+  "interrupt 0x0 0"                => "1: a priority has to be from 1 to 255"
+  "interrupt 0x0 256"              => "1: a priority has to be from 1 to 255"
+  "interrupt 0x0 high"             => "1: a priority has to be from 1 to 255"
   ""                               => "0: there's no task"
   "task 0x0\nTask 0x4"             => "2: Task isn't a kind of line"
   "task"                           => "1: expected `task FUNCTION`"
