@@ -19,7 +19,8 @@ pub type Analysis {
 }
 
 pub fn analyze(image: Image, setup: Setup) -> Analysis {
-  found = walk.find_functions(image, setup.tasks + setup.interrupts.map(it => it.handler))
+  entries = setup.tasks + setup.interrupts.map(it => it.handler)
+  found = walk.find_functions(image, entries, setup.hints)
   var analysis = Analysis { ids: take found.ids, bounds: bounds.solve(take found.functions) }
   analysis.pileup = analysis.pile_up(setup.interrupts)
   analysis

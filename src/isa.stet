@@ -42,6 +42,10 @@ pub type Instruction =
   | ret
   | halt
 
+pub fn Instruction.is_indirect(self) -> Bool {
+  self is :jump(:indirect) | :call(:indirect) | :tail_call(:indirect)
+}
+
 // Whether the image has a whole, aligned word at this address.
 pub fn Image.has_word(self, address: Int) -> Bool {
   0 <= address <= @bytes.size - word_size and address % word_size == 0

@@ -91,6 +91,38 @@ test "an unknown handler makes every task unknown" with scenarios {
     """)
 }
 
+test "an indirect call or jump goes to the worst of its targets" with scenarios {
+  source = """
+    main: push 1; call r; reserve 4; jump r
+    small: ret
+    thunk: tail r
+    large: reserve 30; release 30; ret
+    a: halt
+    b: call large; halt
+    """
+  lists = "targets 0x4 small thunk\ntargets thunk small large\ntargets 0xc a"
+  expect run(source, "task main\n{lists}") == printed(0, """
+    task main: 42 bytes
+           8  main calls thunk at 0x000004
+           0  thunk tail-calls large at 0x000014
+          34  large is deepest at 0x000018
+    """)
+  expect run(source, "task main\n{lists} b") == printed(0, """
+    task main: 46 bytes
+          12  main calls large at 0x000028
+          34  large is deepest at 0x000018
+    """)
+}
+
+test "a target list can make a recursion" with scenarios {
+  expect run("main: call r; ret", "task main\ntargets main main") == printed(1, """
+    task main: unknown, because of main
+
+    problems:
+      0x000000 in main: a recursive call has no limit
+    """)
+}
+
 test "a mistake in the task file is reported with its line" with scenarios {
   expect run("main: halt", "\ntask mian") == refused("tasks:2: no function is named mian")
 }

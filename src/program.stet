@@ -4,6 +4,12 @@ import ./isa { Address }
 // A position in a list of functions.
 pub type FunctionId = Size
 
+// What the engineer says about the code, which is taken on trust.
+pub data Hints {
+  // Where each indirect call or jump can go. No list is empty.
+  targets: Map<Address, List<Address>> = Map(),
+}
+
 pub data Program { functions: List<Function> = [], ids: Map<Address, FunctionId> = Map() }
 
 // A frame's size includes its return address.

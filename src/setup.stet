@@ -1,10 +1,12 @@
 // Reads the task file, in which the engineer says what the image can't. README.md has its format.
 import ./isa { Address, Image, Priority, address_text, max_priority }
+import ./program { Hints }
 
 pub data Setup {
   names: Map<Address, Text> = Map(),
   tasks: List<Address> = [],
   interrupts: List<Interrupt> = [],
+  hints: Hints = Hints {},
 }
 
 pub data Interrupt { handler: Address, priority: Priority }
@@ -57,6 +59,7 @@ fn Reader.read_fact(edit self, words: [Str]) {
   match words[0] {
     "task" => @read_task(words)
     "interrupt" => @read_interrupt(words)
+    "targets" => @read_targets(words)
     else => fail Mistake { message: "{words[0]} isn't a kind of line" }
   }
 }
@@ -72,6 +75,23 @@ fn Reader.read_interrupt(edit self, words: [Str]) {
   priority = count_up_to(max_priority, level)
     else fail Mistake { message: "a priority has to be from 1 to {max_priority}" }
   @setup.interrupts.push(Interrupt { handler: @location(function), priority })
+}
+
+// Several lines for one instruction add up, since leaving out a target would be unsafe.
+fn Reader.read_targets(edit self, words: [Str]) {
+  if words.size < 3 {
+    fail Mistake { message: "expected `targets ADDRESS TARGET...`" }
+  }
+
+  site = @location(words[1])
+
+  // This catches most lists that were written for an older build of the image.
+  if not (@image.fetch(site)?.is_indirect() else false) {
+    fail Mistake { message: "there's no indirect call or jump at {words[1]}" }
+  }
+
+  targets = words[2..].map(word => @location(word))
+  @setup.hints.targets.get_or_insert(site, []).append(targets)
 }
 
 // A place in the code is given by a name or an address.

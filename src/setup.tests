@@ -26,7 +26,17 @@ test "a handler may serve several priorities" {
     == [Interrupt { handler: 4, priority: 255 }, Interrupt { handler: 4, priority: 1 }]
 }
 
+test "the target lists for one instruction add up" {
+  setup = setup_of(
+    "task 0x0\ntargets 0x4 0x0 f\ntargets 0x8 0x0\ntargets 0x4 0xc\ntargets 0xc f\nfunction f 0x10"
+  )
+  expect setup.hints.targets.get(4) == [0, 16, 12] and setup.hints.targets.size == 3
+}
+
 test mistake_in {
+  "targets 0x4"                    => "1: expected `targets ADDRESS TARGET...`"
+  "targets 0x0 0x4"                => "1: there's no indirect call or jump at 0x0"
+  "targets 0x4 0x0 0x40"           => "1: 0x40 is unaligned or outside the image"
   "interrupt 0x0"                  => "1: expected `interrupt FUNCTION PRIORITY`"
   "interrupt 0x0 0"                => "1: a priority has to be from 1 to 255"
   "interrupt 0x0 256"              => "1: a priority has to be from 1 to 255"

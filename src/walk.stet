@@ -5,7 +5,7 @@
 // after a call that never returns may be data, or another function. So functions are walked side by
 // side, from a list of work, and nothing here is recursive.
 import ./isa { Address, Image, Target, return_address_size, word_size }
-import ./program { Call, Function, FunctionId, Problem, ProblemKind, Program }
+import ./program { Call, Function, FunctionId, Hints, Problem, ProblemKind, Program }
 
 // A place in a function, and the size of its frame on getting there.
 data Position { function: FunctionId, address: Address, depth: Size }
@@ -20,6 +20,7 @@ data Visit { function: u32, depth: Size }
 
 type Walk {
   image: read Image,
+  hints: read Hints,
   functions: List<Function> = [],
   returns: List<Return> = [],
   ids: Map<Address, FunctionId> = Map(),
@@ -30,21 +31,26 @@ type Walk {
   first_visits: List<Visit>,
   later_visits: Map<(FunctionId, Address), Size> = Map(),
 
-  // Many paths can meet at one place, but that's one problem.
-  uneven_places: Set<(FunctionId, Address)> = Set(),
+  // Many paths can run into the same problem, but it's only listed once.
+  reported: Set<(FunctionId, Problem)> = Set(),
 }
 
 // Returns the functions that can be reached from the entries.
-pub fn find_functions(image: Image, entries: [Address]) -> Program {
+pub fn find_functions(image: Image, entries: [Address], hints: Hints = Hints {}) -> Program {
   require entries.all(entry => image.has_word(entry))
 
   unvisited = Visit { function: 0, depth: 0 }
-  var walk = Walk { image, first_visits: List.filled(image.bytes.size / word_size, unvisited) }
+  var walk = Walk {
+    image,
+    hints,
+    first_visits: List.filled(image.bytes.size / word_size, unvisited),
+  }
+
   for entry in entries { _ = walk.function_at(entry) }
   while walk.work.pop() is some(next) {
     match next {
       :follow(position) => walk.follow(position)
-      :resume_after(call) => walk.jump(call, :direct(call.address + word_size))
+      :resume_after(call) => walk.jump_to(call, call.address + word_size)
       :mark_returning(function) => walk.mark_returning(function)
     }
   }
@@ -83,9 +89,9 @@ fn Walk.follow(edit self, start: Position) {
         here.depth -= size
       }
       :set_stack_pointer => return @report(here, :stack_pointer_set)
-      :branch(destination) => @jump(here, :direct(destination))
+      :branch(destination) => @jump_to(here, destination)
       :jump(target) => return @jump(here, target)
-      :call(target) => return @enter(here, target, here.depth, :resume_after(here))
+      :call(target) => return @call(here, target, here.depth, :resume_after(here))
       :tail_call(target) => return @tail_call(here, target)
       :ret => return if @has_empty_frame(here) { @mark_returning(here.function) }
       :halt => return
@@ -116,27 +122,37 @@ fn Walk.is_first_visit(edit self, here: Position) -> Bool {
     return true
   }
 
-  if earlier_depth != here.depth and @uneven_places.add(place) { @report(here, :uneven_depth) }
+  if earlier_depth != here.depth { @report(here, :uneven_depth) }
   false
 }
 
 fn Walk.jump(edit self, here: Position, target: Target) {
-  :direct(address) = target else return @report(here, :no_targets)
+  match target {
+    :direct(address) => @jump_to(here, address)
+    :indirect => for address in @listed_targets(here) { @jump_to(here, address) }
+  }
+}
+
+fn Walk.jump_to(edit self, here: Position, address: Address) {
   if @can_reach(here, address) { @work.push(:follow(Position { ..here, address })) }
 }
 
 fn Walk.tail_call(edit self, here: Position, target: Target) {
-  if @has_empty_frame(here) { @enter(here, target, 0, :mark_returning(here.function)) }
+  if @has_empty_frame(here) { @call(here, target, 0, :mark_returning(here.function)) }
 }
 
 // Records a call of either kind, and the work to do if it returns.
-fn Walk.enter(edit self, here: Position, target: Target, held: Size, on_return: Work) {
-  :direct(entry) = target else {
-    // The answer is unknown already. Going on finds the other lists that are missing.
-    @work.push(on_return)
-    return @report(here, :no_targets)
-  }
+fn Walk.call(edit self, here: Position, target: Target, held: Size, on_return: Work) {
+  if target is :direct(entry) { return @enter(here, entry, held, on_return) }
 
+  entries = @listed_targets(here)
+  for entry in entries { @enter(here, entry, held, on_return) }
+
+  // With no list, the answer is unknown already. Going on finds the other lists that are missing.
+  if entries.is_empty() { @work.push(on_return) }
+}
+
+fn Walk.enter(edit self, here: Position, entry: Address, held: Size, on_return: Work) {
   if not @can_reach(here, entry) { return }
   callee = @function_at(entry)
   @functions[here.function].calls.push(Call { site: here.address, callee, held })
@@ -148,6 +164,13 @@ fn Walk.enter(edit self, here: Position, target: Target, held: Size, on_return: 
 
 fn Walk.mark_returning(edit self, function: FunctionId) {
   if replace(edit @returns[function], :seen) is :not_seen(waiting) { @work.extend(waiting) }
+}
+
+// Where the indirect instruction here can go. If nobody has said, that's a problem.
+fn Walk.listed_targets(edit self, here: Position) -> List<Address> {
+  if @hints.targets.get(here.address) is some(targets) { return targets }
+  @report(here, :no_targets)
+  []
 }
 
 // Whether only the return address is left, as it has to be to leave. If not, that's a problem.
@@ -163,5 +186,6 @@ fn Walk.can_reach(edit self, here: Position, destination: Address) -> Bool {
 }
 
 fn Walk.report(edit self, here: Position, kind: ProblemKind) {
-  @functions[here.function].problems.push(Problem { site: here.address, kind })
+  problem = Problem { site: here.address, kind }
+  if @reported.add((here.function, problem)) { @functions[here.function].problems.push(problem) }
 }

@@ -67,3 +67,12 @@ test "a stack that doesn't balance is a problem" {
   expect problems_of("push 1; release 5; ret") == [(4, :pops_return_address)]
   expect problems_of("reserve 1; {each("ret", "tail 0")}") == [(4, :leaves_frame)]
 }
+
+test "an indirect call returns if any of its targets does" {
+  image = assemble("call r; reserve 50; halt; stuck: halt; fine: ret").image
+  for (targets, peak) in [([12, 12], 4), ([12, 16], 54), ([16, 12], 54)] {
+    var hints = Hints {}
+    hints.targets[0] = targets.map(it => Address(it))
+    expect find_functions(image, [0], hints).functions[0].peak == peak
+  }
+}
