@@ -1,6 +1,14 @@
 // Works out the most stack that each function can use, with all that it calls.
 //
-// Callees are done before their callers, so each function and each call is looked at once.
+// Functions that can all call each other form a group, and a function that isn't recursive is a
+// group by itself. Callees' groups are done before their callers'. Inside a group, a chain is cut
+// wherever it meets a function that has a limit, which leaves a lead-in, some rounds from one
+// limited function to the next, and an exit. Each limited function is charged its heaviest round
+// for every time that it may appear, except that one of them ends with an exit instead.
+//
+// So the time doesn't depend on the limits. With one limit in a group, the chain is a real one.
+// With several, the rounds may not fit together, and the bound may be above the worst real chain.
+// Finding that one is as hard as finding a graph's longest path.
 import graph
 import ./chain { ByteCount, Chain, Frame }
 import ./program { Call, Function, FunctionId, Problem }
@@ -8,11 +16,24 @@ import ./program { Call, Function, FunctionId, Problem }
 // The heaviest way on from a function: its bytes, and the call that it starts with, if any.
 data Route { bytes: ByteCount = 0, call: Call? = none }
 
+// The most that a group with limits can use, from the first limited function in a chain onward.
+// `last` is the one that takes the exit.
+data Recursion { bytes: ByteCount, last: FunctionId }
+
 pub type Bounds {
   pub readonly functions: List<Function>,
   calls: graph.Graph,
+  groups: graph.Components,
   is_unknown: List<Bool>,
-  routes: List<Route>,
+
+  // For each function, the route up to the next limited function of its group.
+  rounds: List<Route>,
+
+  // For each function, the route to the top of the stack that meets no more of those.
+  exits: List<Route>,
+
+  // By the number of the group.
+  recursions: Map<u32, Recursion> = Map(),
 }
 
 pub fn solve(take functions: List<Function>) -> Bounds {
@@ -21,17 +42,25 @@ pub fn solve(take functions: List<Function>) -> Bounds {
   })
 
   groups = calls.strongly_connected_components()
-  report_recursion(edit functions, groups)
-  is_unknown = calls.ancestors(functions.map(function => not function.problems.is_empty()))
-  var bounds = Bounds {
-    routes: List.filled(functions.size, Route {}),
-    functions,
-    calls,
-    is_unknown,
-  }
 
-  for id in groups.order {
-    if not bounds.is_unknown[id] { bounds.routes[id] = bounds.heaviest_route(id) }
+  // These calls can be repeated without counting against any limit, so they mustn't form a cycle.
+  uncounted_calls = calls.filter_edges((caller, edge) => {
+    groups.labels[edge.target] == groups.labels[caller] and functions[edge.target].limit is none
+  })
+
+  cycles = uncounted_calls.strongly_connected_components()
+  report_recursion(edit functions, cycles)
+  is_unknown = calls.ancestors(functions.map(function => not function.problems.is_empty()))
+
+  // The sort is stable, so inside a group, a function still comes after its uncounted callees.
+  var order = cycles.order.filter(id => not is_unknown[id])
+  order.sort_by_int(id => groups.labels[id])
+
+  routes = List.filled(functions.size, Route {})
+  var bounds = Bounds { functions, calls, groups, is_unknown, rounds: routes, exits: routes }
+  for members in order.chunks_by(id => bounds.group_of(id)) {
+    for id in members { bounds.find_routes(id) }
+    bounds.add_up_rounds(members)
   }
 
   bounds
@@ -39,39 +68,107 @@ pub fn solve(take functions: List<Function>) -> Bounds {
 
 fn report_recursion(edit functions: [Function], cycles: graph.Components) {
   for id, edit function in functions {
-    if function.calls.first_where(call => cycles.labels[call.callee] == cycles.labels[id])
-        is some(call) {
+    cycle = cycles.labels[id]
+    call = function.calls.first_where(it => cycles.labels[it.callee] == cycle) else continue
+
+    // A function with a limit is on no cycle, even if it calls itself.
+    if function.limit is none {
       function.problems.push(Problem { site: call.site, kind: :no_limit })
     }
   }
 }
 
-fn Bounds.heaviest_route(self, id: FunctionId) -> Route {
-  var best = Route { bytes: @functions[id].peak }
+fn Bounds.find_routes(edit self, id: FunctionId) {
+  var round = Route {}, exit = Route { bytes: @functions[id].peak }
   for call in @functions[id].calls {
-    bytes = call.held + @routes[call.callee].bytes
-    if bytes > best.bytes { best = Route { bytes, call } }
+    if @group_of(call.callee) != @group_of(id) {
+      exit.consider(call, @known_bound(call.callee))
+    } else if @functions[call.callee].limit is none {
+      exit.consider(call, @exits[call.callee].bytes)
+      round.consider(call, @rounds[call.callee].bytes)
+    } else {
+      round.consider(call, 0)
+    }
   }
 
-  best
+  (@rounds[id], @exits[id]) = (round, exit)
 }
+
+// Takes the call if it's heavier, given the bytes that come after it.
+fn Route.consider(edit self, call: Call, bytes_after: ByteCount) {
+  bytes = call.held + bytes_after
+
+  // A round of tail calls weighs nothing, but it's still the way to the next limited function.
+  is_first_way = @call is none and @bytes == 0
+  if bytes > @bytes or is_first_way { self = Route { bytes, call } }
+}
+
+fn Bounds.add_up_rounds(edit self, members: [u32]) {
+  limited = members.filter(id => @functions[id].limit is not none)
+  last = limited.max_by(id => @exits[id].bytes - @rounds[id].bytes) else return
+  var bytes = @exits[last].bytes
+  for id in limited { bytes += @round_count(id, last) * @rounds[id].bytes }
+  @recursions[@group_of(last)] = Recursion { bytes, last }
+}
+
+// How many rounds start from a function, in a group whose exit is from `last`.
+fn Bounds.round_count(self, id: FunctionId, last: FunctionId) -> Size {
+  limit = @functions[id].limit else return 0
+  if id == last { limit - 1 } else { limit }
+}
+
+fn Bounds.group_of(self, id: FunctionId) -> u32 { @groups.labels[id] }
 
 // The most bytes that a call of this function can use, or none if that's unknown.
 pub fn Bounds.of(self, id: FunctionId) -> ByteCount? {
-  if @is_unknown[id] { none } else { @routes[id].bytes }
+  if @is_unknown[id] { none } else { @known_bound(id) }
+}
+
+fn Bounds.known_bound(self, id: FunctionId) -> ByteCount {
+  recursion = @recursions.get(@group_of(id)) else return @exits[id].bytes
+  lead_in: ByteCount = if @functions[id].limit is none { @rounds[id].bytes } else { 0 }
+  max(@exits[id].bytes, lead_in + recursion.bytes)
 }
 
 // Adds the frames that are responsible for a function's bound.
 pub fn Bounds.add_frames(self, start: FunctionId, edit chain: Chain) {
   require @of(start) is not none
 
-  var id = start
-  while @routes[id].call is some(call) {
+  var id = @add_recursion(start, edit chain)
+  while @exits[id].call is some(call) {
     chain.push(Frame { size: call.held, use: :calling(id, call) })
-    id = call.callee
+    is_leaving_group = @group_of(call.callee) != @group_of(id)
+    id = if is_leaving_group { @add_recursion(call.callee, edit chain) } else { call.callee }
   }
 
   chain.push(Frame { size: @functions[id].peak, use: :at_peak(id) })
+}
+
+// Adds the lead-in and the rounds of a chain that enters a group here, if going straight to an exit
+// would be lighter. Returns the function whose exit comes next.
+fn Bounds.add_recursion(self, entered: FunctionId, edit chain: Chain) -> FunctionId {
+  group = @group_of(entered)
+  recursion = @recursions.get(group) else return entered
+  if @known_bound(entered) == @exits[entered].bytes { return entered }
+
+  if @functions[entered].limit is none { @add_round(entered, 1, edit chain) }
+
+  // This is the order of a depth-first search, so callers tend to be printed first.
+  for id in reverse @groups.members(group) {
+    times = @round_count(id, recursion.last)
+    if times > 0 { @add_round(id, times, edit chain) }
+  }
+
+  recursion.last
+}
+
+fn Bounds.add_round(self, start: FunctionId, times: Size, edit chain: Chain) {
+  var id = start
+  while @rounds[id].call is some(call) {
+    chain.push(Frame { size: call.held, times, use: :calling(id, call) })
+    if @functions[call.callee].limit is not none { return }
+    id = call.callee
+  }
 }
 
 // The shortest series of calls from a function with no bound to one that has a problem itself.

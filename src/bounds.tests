@@ -1,17 +1,21 @@
 import ./assembler { assemble }
+import ./program { Hints, Limit }
 import ./walk
 
 // The function at address 0 is number 0.
-fn bounds_of(source: Str) -> Bounds {
-  solve(walk.find_functions(assemble(source).image, [0]).functions)
+fn bounds_of(source: Str, limits: [(Str, Limit)] = []) -> Bounds {
+  assembly = assemble(source)
+  hints = Hints { limits: Map.of(limits, ((label, limit)) => (assembly.address(label), limit)) }
+  solve(walk.find_functions(assembly.image, [0], hints).functions)
 }
 
-fn frame_sizes(source: Str) -> List<Int> {
-  bounds = bounds_of(source)
+// A frame that's repeated is listed that many times.
+fn frame_sizes(source: Str, limits: [(Str, Limit)] = []) -> List<Int> {
+  bounds = bounds_of(source, limits)
   var chain = Chain()
   bounds.add_frames(0, edit chain)
   expect bounds.of(0) == chain.bytes
-  chain.frames.map(frame => Int(frame.size))
+  chain.frames.flat_map(frame => List.filled(frame.times, Int(frame.size)))
 }
 
 test "the heaviest chain wins, and not the longest or the one with the largest frame" {
@@ -52,4 +56,56 @@ test "recursion makes its callers unknown, but not its callees" {
 test "a problem far down makes the answer unknown, even off the heaviest chain" {
   bounds = bounds_of("call f; reserve 900; halt; f: tail g; g: call r; ret")
   expect bounds.of(0) is none and bounds.path_to_problem(0) == [0, 1, 2]
+}
+
+const countdown = "f: reserve 6; branch out; call f; out: reserve 1; release 7; ret"
+
+test "a function appears as often as its limit allows, and the last time is at its peak" {
+  expect frame_sizes(countdown, [("f", 1)]) == [11]
+  expect frame_sizes(countdown, [("f", 3)]) == [10, 10, 11]
+}
+
+test "the largest limit takes no longer, and its bound is exact" {
+  expect bounds_of(countdown, [("f", 0xffff_ffff)]).of(0) == 10 * 0xffff_ffff + 1
+}
+
+test "a limit on a function that isn't recursive changes nothing" {
+  expect frame_sizes("main: call f; halt; f: push 1; halt", [("main", 5), ("f", 9)]) == [4, 8]
+}
+
+const even_and_odd = """
+  even: reserve 6; branch a; call odd; a: release 6; ret
+  odd: reserve 16; branch b; call even; b: release 16; ret
+  """
+
+test "one limit on a cycle is enough, wherever the cycle is entered" {
+  expect frame_sizes(even_and_odd, [("even", 2)]) == [10, 20, 10, 20]
+  expect frame_sizes(even_and_odd, [("odd", 2)]) == [10, 20, 10, 20, 10]
+}
+
+test "with several limits, each function appears as often as its own allows" {
+  expect frame_sizes(even_and_odd, [("even", 2), ("odd", 3)]).sorted() == [10, 10, 20, 20, 20]
+}
+
+test "every cycle needs a limit on it" {
+  source = "f: branch a; call g; a: ret; g: branch b; call f; call g; b: ret"
+  expect bounds_of(source, [("f", 3)]).of(0) is none
+  expect bounds_of(source, [("f", 3)]).path_to_problem(0) == [0, 1]
+  expect bounds_of(source, [("g", 3)]).of(0) == 7 * 4
+}
+
+test "a cycle of tail calls needs a limit, but any will do" {
+  source = "a: push 1; pop 1; tail b; b: tail c; c: reserve 20; release 20; tail a"
+  expect bounds_of(source).of(0) is none
+  expect frame_sizes(source, [(each("a", "b", "c"), each(1, 50))]).sum() == 24
+}
+
+test "a function that leaves by a tail call still counts against its limit" {
+  expect frame_sizes("f: tail g; g: push 1; branch out; call f; out: pop 1; ret", [("f", 2)])
+    == [0, 8, 0, 8]
+}
+
+test "one recursion on top of another adds to it" {
+  source = "outer: branch a; call outer; a: call f; ret\n{countdown}"
+  expect frame_sizes(source, [("outer", 2), ("f", 2)]) == [4, 4, 10, 11]
 }

@@ -123,6 +123,17 @@ test "a target list can make a recursion" with scenarios {
     """)
 }
 
+test "a recursion's frames are printed once, with how often they repeat" with scenarios {
+  source = "walk: push 2; branch out; call visit; out: pop 2; ret; visit: call walk; ret"
+  expect run(source, "task walk\nlimit walk 10") == printed(0, """
+    task walk: 160 bytes
+         108  walk calls visit at 0x000008 (9 x 12)
+          36  visit calls walk at 0x000014 (9 x 4)
+          12  walk calls visit at 0x000008
+           4  visit is deepest at 0x000014
+    """)
+}
+
 test "a mistake in the task file is reported with its line" with scenarios {
   expect run("main: halt", "\ntask mian") == refused("tasks:2: no function is named mian")
 }

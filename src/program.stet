@@ -4,10 +4,15 @@ import ./isa { Address }
 // A position in a list of functions.
 pub type FunctionId = Size
 
+// The most times that a function appears in one call chain. A 32-bit stack can't hold more.
+pub const max_limit = 0xffff_ffff
+pub type Limit = Int where 1 <= it <= max_limit
+
 // What the engineer says about the code, which is taken on trust.
 pub data Hints {
   // Where each indirect call or jump can go. No list is empty.
   targets: Map<Address, List<Address>> = Map(),
+  limits: Map<Address, Limit> = Map(),
 }
 
 pub data Program { functions: List<Function> = [], ids: Map<Address, FunctionId> = Map() }
@@ -17,6 +22,7 @@ pub data Function {
   entry: Address,
   peak: Size,        // the largest that its frame gets
   peak_at: Address,  // the instruction that makes it so
+  limit: Limit? = none,
   calls: List<Call> = [],
   problems: List<Problem> = [],
 }

@@ -14,7 +14,9 @@ pub fn Report.task(self, name: Str, answer: Answer) -> Text {
     :bounded(chain) => {
       var text = "task {name}: {chain.bytes} bytes\n"
       for frame in chain.frames {
-        text.add("{"{frame.size}".pad_start(size_column_width)}  {@describe(frame)}\n")
+        bytes = "{frame.bytes()}".pad_start(size_column_width)
+        repeats = if frame.times > 1 { " ({frame.times} x {frame.size})" } else { "" }
+        text.add("{bytes}  {@describe(frame)}{repeats}\n")
       }
 
       text

@@ -1,6 +1,6 @@
 // Reads the task file, in which the engineer says what the image can't. README.md has its format.
 import ./isa { Address, Image, Priority, address_text, max_priority }
-import ./program { Hints }
+import ./program { Hints, max_limit }
 
 pub data Setup {
   names: Map<Address, Text> = Map(),
@@ -60,6 +60,7 @@ fn Reader.read_fact(edit self, words: [Str]) {
     "task" => @read_task(words)
     "interrupt" => @read_interrupt(words)
     "targets" => @read_targets(words)
+    "limit" => @read_limit(words)
     else => fail Mistake { message: "{words[0]} isn't a kind of line" }
   }
 }
@@ -92,6 +93,15 @@ fn Reader.read_targets(edit self, words: [Str]) {
 
   targets = words[2..].map(word => @location(word))
   @setup.hints.targets.get_or_insert(site, []).append(targets)
+}
+
+fn Reader.read_limit(edit self, words: [Str]) {
+  [_, function, count] = words else fail Mistake { message: "expected `limit FUNCTION COUNT`" }
+  limit = count_up_to(max_limit, count)
+    else fail Mistake { message: "a limit has to be from 1 to {max_limit}" }
+  entry = @location(function)
+  if @setup.hints.limits.has(entry) { fail Mistake { message: "{function} already has a limit" } }
+  @setup.hints.limits[entry] = limit
 }
 
 // A place in the code is given by a name or an address.

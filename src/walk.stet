@@ -62,7 +62,8 @@ pub fn find_functions(image: Image, entries: [Address], hints: Hints = Hints {})
 fn Walk.function_at(edit self, entry: Address) -> FunctionId {
   id = @ids.get_or_insert(entry, @functions.size)
   if id == @functions.size {
-    @functions.push(Function { entry, peak: return_address_size, peak_at: entry })
+    limit = @hints.limits.get(entry)
+    @functions.push(Function { entry, peak: return_address_size, peak_at: entry, limit })
     @returns.push(:not_seen([]))
     @work.push(:follow(Position { function: id, address: entry, depth: return_address_size }))
   }
