@@ -1,0 +1,98 @@
+// Runs a program down every path, to find the most stack that it really uses.
+//
+// It's written from README.md's description of the processor, and shares no code with the command.
+// It has no notion of a function's frame: only a stack pointer, and the return addresses on the
+// stack.
+
+pub data Machine {
+  memory: List<u8>,
+  handlers: List<(Int, Int)> = [],  // each one's address and priority
+  targets: Map<Int, List<Int>> = Map(),
+  limits: Map<Int, Int> = Map(),
+}
+
+// The program did something after which anything could happen.
+pub data Fault { address: Int }
+
+// `used` is the stack's size just after the address was pushed.
+data Saved { used: Int, address: Int, chain_size: Int }
+
+// `chain` has the entry of each function that hasn't returned, for the limits to count.
+data State { pc: Int, used: Int, saved: List<Saved>, chain: List<Int> }
+
+const finished = -1
+
+// It doesn't end if the stack can grow forever.
+pub fn Machine.most_stack_used(self, entry: Int, priority: Int = 0) -> Int fails Fault {
+  // A handler leaves things as it found them, so it can do the same from any state.
+  var on_top = 0
+  for (handler, level) in @handlers {
+    if level > priority { on_top = max(on_top, 20 + @most_stack_used(handler, level)) }
+  }
+
+  start = State {
+    pc: entry,
+    used: 4,
+    saved: [Saved { used: 4, address: finished, chain_size: 0 }],
+    chain: [entry],
+  }
+
+  var seen = Set.of([start]), pending: List<State> = [start], most = 0
+  while pending.pop() is some(state) {
+    most = max(most, state.used + on_top)
+    for next in @step(state) {
+      if next.pc != finished and @is_within_limits(next) and seen.add(next) { pending.push(next) }
+    }
+  }
+
+  most
+}
+
+fn Machine.is_within_limits(self, state: State) -> Bool {
+  @limits.all((entry, limit) => state.chain.count(it => it == entry) <= limit)
+}
+
+// The states that can come next.
+fn Machine.step(self, state: State) -> List<State> fails Fault {
+  fault = Fault { address: state.pc }
+  if state.pc % 4 != 0 or state.pc + 4 > @memory.size { fail fault }
+  opcode = @memory[state.pc]
+  operand =
+    Int(@memory[state.pc + 1]) * 65536 + Int(@memory[state.pc + 2]) * 256 + @memory[state.pc + 3]
+  register_bytes = 4 * operand.to_radix(2, 0).count("1")
+  destinations: List<Int> = if opcode is 0x40..=0x43 {
+    @targets.get(state.pc) else fail fault
+  } else {
+    [operand]
+  }
+
+  next = State { ..state, pc: state.pc + 4 }
+  match opcode {
+    0x01 => []
+    0x02 => {
+      top = state.saved.last() else fail fault
+      if top.used != state.used { fail fault }
+      [State { ..popped(state, 4), pc: top.address, chain: copy state.chain[..top.chain_size] }]
+    }
+    0x10..=0x1f => [next]
+    0x20 => [State { ..next, used: state.used + register_bytes }]
+    0x21 => [popped(next, register_bytes)]
+    0x22 => [State { ..next, used: state.used + operand }]
+    0x23 => [popped(next, operand)]
+    0x30 | 0x40 => destinations.map(pc => State { ..state, pc })
+    0x31 => [next, State { ..state, pc: operand }]
+    0x32 | 0x42 => {
+      used = state.used + 4
+      saved = state.saved + [Saved { used, address: next.pc, chain_size: state.chain.size }]
+      destinations.map(pc => State { pc, used, saved, chain: state.chain + [pc] })
+    }
+    0x33 | 0x43 => destinations.map(pc => State { ..state, pc, chain: state.chain + [pc] })
+    else => fail fault
+  }
+}
+
+// A return address that's been popped is lost, since an interrupt can overwrite it.
+fn popped(state: State, bytes: Int) -> State {
+  used = state.used - bytes
+  State { ..state, used, saved: state.saved.filter(it => it.used <= used) }
+}
