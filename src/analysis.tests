@@ -38,7 +38,7 @@ fn Sample.bound_and_truth(self) -> (Int, Int)? {
   (bound, machine.most_stack_used(0))
 }
 
-// It also checks that the printed frames add up to it.
+// It also checks that the printed frames add up to it, and form a chain.
 fn printed_bound(image: Image, tasks: Setup) -> Int? {
   analysis = analyze(image, tasks)
   report = Report { setup: tasks, functions: analysis.functions() }
@@ -49,7 +49,20 @@ fn printed_bound(image: Image, tasks: Setup) -> Int? {
   lines = text.lines()
   bound = lines[1..].sum(line => line.words().first()?.to_int() else panic("a frame has a size"))
   expect lines[0] == "task t: {bound} bytes"
+  if tasks.hints.limits.size <= 1 { expect_connected(lines[1..]) }
   bound
+}
+
+// Each line of a chain is about the function that the line above it enters.
+fn expect_connected(lines: [Str]) {
+  for i in 1..lines.size {
+    (above, below) = (lines[i - 1].words().list(), lines[i].words().list())
+    expect below[1] == match above[2] {
+      "calls" | "tail-calls" => above[3]
+      "at" => above[6]
+      else => "interrupt"
+    }
+  }
 }
 
 // Well-formed functions f0, f1 and so on, in which every call can be skipped. Also returns which
