@@ -10,6 +10,7 @@
 // With several, the rounds may not fit together, and the bound may be above the worst real chain.
 // Finding that one is as hard as finding a graph's longest path.
 import graph
+import ./certificate { Figures }
 import ./chain { ByteCount, Chain, Frame }
 import ./program { Call, Function, FunctionId, Problem }
 
@@ -34,9 +35,24 @@ pub type Bounds {
 
   // By the number of the group.
   recursions: Map<u32, Recursion> = Map(),
+
+  // The results, which are all that `of` reads.
+  figures: List<Figures> = [],
 }
 
 pub fn solve(take functions: List<Function>) -> Bounds {
+  claim certificate.is_certificate(result.functions, result.figures)
+
+  var bounds = propose(functions)
+  bounds.figures = List.filled_by(bounds.functions.size, id => bounds.figures_of(id))
+  if not certificate.check(bounds.functions, bounds.figures) {
+    panic("the solver's bounds are unsafe")
+  }
+
+  bounds
+}
+
+fn propose(take functions: List<Function>) -> Bounds {
   calls = graph.Graph.of(functions, (edges, function) => {
     for call in function.calls { edges.add(call.callee) }
   })
@@ -119,9 +135,26 @@ fn Bounds.round_count(self, id: FunctionId, last: FunctionId) -> Size {
 
 fn Bounds.group_of(self, id: FunctionId) -> u32 { @groups.labels[id] }
 
+fn Bounds.figures_of(self, id: FunctionId) -> Figures {
+  is_limited = @functions[id].limit is not none
+  var uncharged: ByteCount = if is_limited { 0 } else { @rounds[id].bytes }
+  if @recursions.get(@group_of(id)) is some(recursion) {
+    uncharged += @exits[recursion.last].bytes - @rounds[recursion.last].bytes
+  }
+
+  Figures {
+    is_known: not @is_unknown[id],
+    group: @group_of(id),
+    bound: @known_bound(id),
+    price: if is_limited { @rounds[id].bytes } else { 0 },
+    exit: @exits[id].bytes,
+    uncharged,
+  }
+}
+
 // The most bytes that a call of this function can use, or none if that's unknown.
 pub fn Bounds.of(self, id: FunctionId) -> ByteCount? {
-  if @is_unknown[id] { none } else { @known_bound(id) }
+  if @figures[id].is_known { @figures[id].bound } else { none }
 }
 
 fn Bounds.known_bound(self, id: FunctionId) -> ByteCount {
@@ -132,8 +165,9 @@ fn Bounds.known_bound(self, id: FunctionId) -> ByteCount {
 
 // Adds the frames that are responsible for a function's bound.
 pub fn Bounds.add_frames(self, start: FunctionId, edit chain: Chain) {
-  require @of(start) is not none
+  claim @of(start) == chain.bytes - (old chain).bytes
 
+  bytes_before = chain.bytes
   var id = @add_recursion(start, edit chain)
   while @exits[id].call is some(call) {
     chain.push(Frame { size: call.held, use: :calling(id, call) })
@@ -142,6 +176,7 @@ pub fn Bounds.add_frames(self, start: FunctionId, edit chain: Chain) {
   }
 
   chain.push(Frame { size: @functions[id].peak, use: :at_peak(id) })
+  if @of(start) != chain.bytes - bytes_before { panic("the chain doesn't add up to the bound") }
 }
 
 // Adds the lead-in and the rounds of a chain that enters a group here, if going straight to an exit

@@ -109,3 +109,21 @@ test "one recursion on top of another adds to it" {
   source = "outer: branch a; call outer; a: call f; ret\n{countdown}"
   expect frame_sizes(source, [("outer", 2), ("f", 2)]) == [4, 4, 10, 11]
 }
+
+test "a tail call back into the limited function is shown in the chain" {
+  expect frame_sizes("f: branch out; call g; out: ret; g: tail f", [("f", 2)]) == [4, 0, 4, 4]
+}
+
+test "the check refuses a bound that's a byte too low, or one that ignores a problem" {
+  bounds = bounds_of("main: call even; halt\n{even_and_odd}", [("even", 3)])
+  id = each(0..3)
+  var figures = copy bounds.figures, functions = copy bounds.functions
+  expect certificate.check(functions, figures)
+  match each(0..3) {
+    0 => figures[id].bound -= 1
+    1 => functions[id].problems.push(Problem { site: 0, kind: :illegal })
+    else => functions[1].limit = 4
+  }
+
+  expect not certificate.check(functions, figures)
+}

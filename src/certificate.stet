@@ -1,0 +1,239 @@
+// A check of the solver's figures, and the proof that no call chain can exceed a bound that passes.
+//
+// The check looks at each function and each call by itself, and trusts nothing about how the
+// figures were found, not even that the groups are right. So the solver can be changed freely.
+import ./chain { ByteCount }
+import ./program { Call, Function }
+
+// What the solver says about one function. If it isn't known, the other figures aren't used.
+pub data Figures {
+  is_known: Bool,
+  group: Size,
+  bound: ByteCount,
+
+  // What a chain is charged each time that this function appears in it. Only a function with a
+  // limit has a price.
+  price: ByteCount,
+
+  // A chain from here uses at most `exit`, or else at most `uncharged` plus its charges in this
+  // group.
+  exit: ByteCount,
+  uncharged: ByteCount,
+}
+
+// One function's frame in a chain that could really happen.
+pub data Link { function: Size, size: Size }
+
+// Whether each link holds what one of its calls to the next does, and the last is within its peak.
+pub spec fn is_chain(functions: [Function], links: [Link]) -> Bool {
+  if links.size == 0 or links[0].function >= functions.size { return false }
+  first = functions[links[0].function]
+  if links.size == 1 { return links[0].size <= first.peak }
+  is_called = any call in first.calls {
+    call.callee == links[1].function and call.held == links[0].size
+  }
+
+  is_called and is_chain(functions, links[1..])
+}
+
+pub spec fn obeys_limits(functions: [Function], links: [Link]) -> Bool {
+  every id in 0..functions.size {
+    if functions[id].limit is some(limit) { appearances(links, id) <= limit }
+  }
+}
+
+spec fn appearances(links: [Link], id: Int) -> Int { links.count(link => link.function == id) }
+
+// No chain uses more than the bound of its first function, or runs into a problem.
+pub proof fn no_chain_exceeds_its_bound(functions: [Function], figures: [Figures], links: [Link]) {
+  require is_certificate(functions, figures)
+  require is_chain(functions, links), obeys_limits(functions, links)
+  require figures[links[0].function].is_known
+
+  claim links.sum(link => link.size) <= figures[links[0].function].bound
+  claim every link in links {
+    link.function < functions.size and functions[link.function].problems.size == 0
+  }
+
+  chain_fits(functions, figures, links)
+  chain_has_no_problem(functions, figures, links)
+}
+
+pub spec fn is_certificate(functions: [Function], figures: [Figures]) -> Bool {
+  figures.size == functions.size and every id in 0..functions.size {
+    own = figures[id]
+    is_priced(functions[id], own)
+      and if own.is_known {
+        covers_function(
+          functions[id],
+          own,
+          allowance(functions, figures, own.group, functions.size),
+        )
+          and every call in functions[id].calls {
+            call.callee < functions.size
+              and covers_call(own, call, functions[call.callee], figures[call.callee])
+          }
+      }
+  }
+}
+
+spec fn is_priced(function: Function, own: Figures) -> Bool {
+  if function.limit is none { own.price == 0 } else { own.price >= 0 }
+}
+
+spec fn covers_function(function: Function, own: Figures, group_allowance: Int) -> Bool {
+  function.problems.size == 0
+    and function.peak <= own.exit <= own.bound
+    and own.uncharged + group_allowance <= own.bound
+    and (function.limit is none or own.exit <= own.uncharged + own.price)
+}
+
+spec fn covers_call(own: Figures, call: Call, callee: Function, next: Figures) -> Bool {
+  if not next.is_known { return false }
+  if next.group != own.group { return call.held + next.bound <= own.exit }
+  call.held + next.uncharged <= own.uncharged + own.price
+    and (callee.limit is not none or call.held + next.exit <= own.exit)
+}
+
+// The most that the limits let a chain be charged in a group, for the first `count` functions.
+spec fn allowance(functions: [Function], figures: [Figures], group: Int, count: Int) -> Int {
+  if count <= 0 or count > functions.size or count > figures.size { return 0 }
+  last = figures[count - 1]
+  share = if last.group == group { (functions[count - 1].limit else 0) * last.price } else { 0 }
+  allowance(functions, figures, group, count - 1) + share
+}
+
+pub fn check(functions: [Function], figures: [Figures]) -> Bool {
+  claim if result { is_certificate(functions, figures) }
+
+  if figures.size != functions.size or figures.any(own => own.group >= figures.size) {
+    return false
+  }
+
+  allowances = group_allowances(functions, figures)
+  for id, function in functions {
+    own = figures[id]
+    if own.price < 0 or (function.limit is none and own.price != 0) { return false }
+    if not own.is_known { continue }
+    if not function.problems.is_empty() { return false }
+    if not function.peak <= own.exit <= own.bound { return false }
+    if own.uncharged + allowances[own.group] > own.bound { return false }
+    if function.limit is not none and own.exit > own.uncharged + own.price { return false }
+    if not function.calls.all(call => check_call(functions, figures, own, call)) { return false }
+  }
+
+  true
+}
+
+fn check_call(functions: [Function], figures: [Figures], own: Figures, call: Call) -> Bool {
+  require figures.size == functions.size
+  claim result
+    == (call.callee < functions.size
+      and covers_call(own, call, functions[call.callee], figures[call.callee]))
+
+  next = figures.get(call.callee) else return false
+  if not next.is_known { return false }
+  if next.group != own.group { return call.held + next.bound <= own.exit }
+  call.held + next.uncharged <= own.uncharged + own.price
+    and (functions[call.callee].limit is not none or call.held + next.exit <= own.exit)
+}
+
+fn group_allowances(functions: [Function], figures: [Figures]) -> List<ByteCount> {
+  require figures.size == functions.size
+  claim result.size == figures.size
+  claim every group in 0..result.size {
+    result[group] == allowance(functions, figures, group, functions.size)
+  }
+
+  var totals = List.filled(figures.size, ByteCount(0))
+  for id, own in figures {
+    invariant totals.size == figures.size
+    invariant every group in 0..totals.size {
+      totals[group] == allowance(functions, figures, group, id)
+    }
+
+    if functions[id].limit is some(limit) { totals[own.group] += limit * own.price }
+  }
+
+  totals
+}
+
+// What a chain is charged in a group, for the first `count` functions.
+spec fn charges(figures: [Figures], links: [Link], group: Int, count: Int) -> Int {
+  if links.size == 0 { return 0 }
+  id = links[0].function
+  is_charged = id < count and id < figures.size and figures[id].group == group
+  (if is_charged { figures[id].price } else { 0 }) + charges(figures, links[1..], group, count)
+}
+
+proof fn charges_of_one_more(figures: [Figures], links: [Link], group: Int, id: Int) {
+  require 0 <= id < figures.size
+  claim charges(figures, links, group, id + 1)
+    == charges(figures, links, group, id)
+      + if figures[id].group == group { appearances(links, id) * figures[id].price } else { 0 }
+
+  if links.size > 0 {
+    charges_of_one_more(figures, links[1..], group, id)
+    prove appearances(links, id)
+      == appearances(links[1..], id) + if links[0].function == id { 1 } else { 0 }
+  }
+}
+
+proof fn no_charges(figures: [Figures], links: [Link], group: Int) {
+  claim charges(figures, links, group, 0) == 0
+}
+
+proof fn charges_are_allowed(
+  functions: [Function],
+  figures: [Figures],
+  links: [Link],
+  group: Int,
+  count: Int,
+) {
+  require figures.size == functions.size, 0 <= count <= functions.size
+  require every id in 0..functions.size { is_priced(functions[id], figures[id]) }
+  require obeys_limits(functions, links)
+  claim 0 <= charges(figures, links, group, count) <= allowance(functions, figures, group, count)
+
+  if count == 0 {
+    no_charges(figures, links, group)
+  } else {
+    id = count - 1
+    charges_are_allowed(functions, figures, links, group, id)
+    charges_of_one_more(figures, links, group, id)
+    prove is_priced(functions[id], figures[id])
+    prove 0
+      <= appearances(links, id) * figures[id].price
+      <= (functions[id].limit else 0) * figures[id].price
+  }
+}
+
+proof fn chain_fits(functions: [Function], figures: [Figures], links: [Link]) {
+  require is_certificate(functions, figures)
+  require is_chain(functions, links), obeys_limits(functions, links)
+  require figures[links[0].function].is_known
+
+  spec own = figures[links[0].function]
+  spec total = links.sum(link => link.size)
+  claim total <= own.bound
+  claim total <= own.uncharged + charges(figures, links, own.group, functions.size)
+    or (functions[links[0].function].limit is none and total <= own.exit)
+
+  rest = links[1..]
+  prove every id in 0..functions.size { appearances(rest, id) <= appearances(links, id) }
+  prove obeys_limits(functions, rest)
+  charges_are_allowed(functions, figures, links, own.group, functions.size)
+  charges_are_allowed(functions, figures, rest, own.group, functions.size)
+  prove total == links[0].size + rest.sum(link => link.size)
+  if links.size > 1 { chain_fits(functions, figures, rest) }
+}
+
+proof fn chain_has_no_problem(functions: [Function], figures: [Figures], links: [Link]) {
+  require is_certificate(functions, figures), is_chain(functions, links)
+  require figures[links[0].function].is_known
+  claim every link in links {
+    link.function < functions.size and functions[link.function].problems.size == 0
+  }
+
+  if links.size > 1 { chain_has_no_problem(functions, figures, links[1..]) }
+}
