@@ -1,0 +1,68 @@
+#!/usr/bin/env python3
+"""Runs the built program, $PROGRAM, on the largest images, in shapes that strain each step."""
+import os
+import struct
+import subprocess
+import time
+
+WORDS = 1 << 22
+HALT, RET, WORK, RESERVE, RELEASE = 0x01, 0x02, 0x10, 0x22, 0x23
+JUMP, BRANCH, CALL, TAIL = 0x30, 0x31, 0x32, 0x33
+MAX_LIMIT = 2**32 - 1
+
+
+def op(opcode, operand=0):
+    return opcode << 24 | operand
+
+
+def run(words, tasks):
+    with open("image", "wb") as image:
+        image.write(struct.pack(f">{len(words)}I", *words))
+    with open("tasks", "w") as file:
+        file.write(tasks)
+    return subprocess.run([os.environ["PROGRAM"], "image", "tasks"], capture_output=True, timeout=120)
+
+
+def expect_bound(shape, words, tasks, bound):
+    start = time.monotonic()
+    result = run(words, tasks)
+    print(f"{shape}: {time.monotonic() - start:.1f} s, with writing the image")
+    assert result.returncode == 0, (shape, result.returncode, result.stderr)
+    title, *frames = result.stdout.splitlines()
+    assert title == b"task 0x000000: %d bytes" % bound, (shape, title)
+    assert sum(int(frame.split(None, 1)[0]) for frame in frames) == bound, shape
+
+
+def nested_calls(count):
+    """Functions of two words, of which each calls the next."""
+    return [word for i in range(count) for word in (op(CALL, 8 * (i + 1)), op(RET))]
+
+
+huge_frame = [op(RESERVE, 0xFFFF)] * (WORDS - 1) + [op(HALT)]
+expect_bound("one function", huge_frame, "task 0x0", 4 + 0xFFFF * (WORDS - 1))
+
+count = WORDS // 2 - 1
+expect_bound("deepest chain", nested_calls(count) + [op(RET)] * 2, "task 0x0", 4 * (count + 1))
+
+count = WORDS // 2 - 2
+ring = nested_calls(count) + [op(BRANCH, 8 * count + 8), op(CALL, 0), op(RET), op(RET)]
+expect_bound("one cycle", ring, f"task 0x0\nlimit 0x0 {MAX_LIMIT}", 4 * (count + 1) * MAX_LIMIT)
+
+# This bound is over 2^64.
+count = 100_000
+heavy_recursion = [op(RESERVE, 0xFFFF)] * count + [op(CALL, 0)]
+bound = (4 + 0xFFFF * count) * MAX_LIMIT
+expect_bound("huge bound", heavy_recursion, f"task 0x0\nlimit 0x0 {MAX_LIMIT}", bound)
+
+# The task calls many functions, which all jump into one long stretch of code.
+count, length = 2_000, 5_000
+shared = 4 * (2 * count + 1)
+words = [op(CALL, 4 * (count + 1 + i)) for i in range(count)] + [op(HALT)] + [op(JUMP, shared)] * count
+words += [op(RESERVE, 9)] + [op(WORK)] * length + [op(RELEASE, 9), op(RET)]
+expect_bound("shared code", words, "task 0x0", 17)
+
+result = run([op(WORK)] * WORDS, "task 0x0")
+assert result.returncode == 1 and b"0xfffffc in 0x000000: it goes on at" in result.stdout, result
+
+result = run([op(HALT)] * (WORDS + 1), "task 0x0")
+assert result.returncode == 2 and result.stdout == b"" and b"too large" in result.stderr, result
