@@ -43,13 +43,17 @@ fn print_report(image: Image, tasks: Setup) -> Bool {
   found = analysis.analyze(image, tasks)
   report = Report { setup: tasks, functions: found.functions() }
   var is_bounded = true
-  for index, task in tasks.tasks {
-    answer = found.answer(task)
-    if answer is :unknown(_) { is_bounded = false }
-    io.write_stdout("{if index > 0 { "\n" } else { "" }}{report.task(tasks.name(task), answer)}")
-  }
+  io.with_stdout(add => {
+    for index, task in tasks.tasks {
+      answer = found.answer(task)
+      if answer is :unknown(_) { is_bounded = false }
+      if index > 0 { add("\n") }
+      add(report.task(tasks.name(task), answer))
+    }
 
-  io.write_stdout(report.problems())
+    add(report.problems())
+  })
+
   is_bounded
 }
 

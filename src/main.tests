@@ -1,5 +1,5 @@
 // These tests run the real main on a simulated machine.
-import server/scenarios { CommandResult, run_command }
+import server/scenarios { CommandResult, run_command, start_command }
 import ./assembler { assemble }
 
 fn run_files(image: [u8], tasks: [u8], arguments: Str = "image tasks") -> CommandResult {
@@ -148,4 +148,17 @@ test "an empty image has no place for a task" with scenarios {
 
 test "a missing file is reported" with scenarios {
   expect run_files([], "", each("x tasks", "image x")) == refused("\"x\": no such file or folder")
+}
+
+test "both files have to be named" with scenarios {
+  expect run_files([], "", "image").exit_code == 2
+}
+
+test "a reader that goes away ends the command quietly" with scenarios {
+  image = assemble("halt").image.bytes
+  scenarios.run(main, autostart: false, files: [("image", image), ("tasks", "task 0x0")], () => {
+    process = start_command("image tasks")
+    process.close_output()
+    expect process.wait_for_exit(1m) == 141
+  })
 }
