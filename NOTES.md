@@ -19,4 +19,14 @@
 4. I don't pay for stack that can't be used: a tail call gives up its frame, and two handlers of the
    same priority are never counted together.
 5. Each function is analyzed once, however many paths lead to it.
-6. No image or task file crashes or hangs the command.
+6. A damaged image or task file gets a reason, and not a crash.
+
+## Other rules
+- The code after a call only counts if the callee has a path that returns.
+- Code that no task or handler can reach is never read, so it can hold anything.
+- A function starts wherever a task, a handler, a `call` or a `tail` goes. A `function` line only names it.
+- Tasks are reported in the order of their lines. Of equally heavy handlers, the first is shown.
+- A name is printable ASCII that doesn't start with a digit. If an address has several, the first is printed.
+- Several `targets` lines for one instruction add up. One for an instruction that isn't indirect is refused, and so is an empty one.
+- A limit is from 1 to 2^32 - 1. A second one for the same function is refused, and one on a function that isn't recursive changes nothing.
+- If the reader of the output goes away, the command ends quietly with 141.

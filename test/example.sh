@@ -1,0 +1,25 @@
+#!/bin/sh
+# Runs README.md's example through the built program, $PROGRAM, and tries its other exit codes.
+set -eu
+examples=$(dirname "$0")/../examples
+
+# Runs the program with its output in the named file, and checks its exit code.
+expect_exit() {
+  expected=$1 output=$2
+  shift 2
+  code=0
+  "$PROGRAM" "$@" > "$output" 2> err || code=$?
+  [ "$code" = "$expected" ] || { echo "$*: exited with $code, not $expected: $(cat err)"; exit 1; }
+}
+
+sed 's/#.*//' "$examples/logger.hex" | xxd -r -p > logger.bin
+expect_exit 0 out logger.bin "$examples/logger.tasks"
+diff "$examples/logger.out" out
+
+grep -v '^limit' "$examples/logger.tasks" > no-limit.tasks
+expect_exit 1 out logger.bin no-limit.tasks
+grep -qx 'task control: unknown, because of control > parse' out
+grep -qx '  0x000028 in parse: a recursive call has no limit' out
+
+expect_exit 2 out "$examples/logger.tasks" logger.bin
+if [ -e /dev/full ]; then expect_exit 3 /dev/full logger.bin "$examples/logger.tasks"; fi
