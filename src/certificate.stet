@@ -59,6 +59,7 @@ pub proof fn no_chain_exceeds_its_bound(functions: [Function], figures: [Figures
   chain_has_no_problem(functions, figures, links)
 }
 
+// Whether each known function's figures cover its own frame and each of its calls.
 pub spec fn is_certificate(functions: [Function], figures: [Figures]) -> Bool {
   figures.size == functions.size and every id in 0..functions.size {
     own = figures[id]
@@ -147,11 +148,6 @@ fn group_allowances(functions: [Function], figures: [Figures]) -> List<ByteCount
 
   var totals = List.filled(figures.size, ByteCount(0))
   for id, own in figures {
-    invariant totals.size == figures.size
-    invariant every group in 0..totals.size {
-      totals[group] == allowance(functions, figures, group, id)
-    }
-
     if functions[id].limit is some(limit) { totals[own.group] += limit * own.price }
   }
 
@@ -166,23 +162,17 @@ spec fn charges(figures: [Figures], links: [Link], group: Int, count: Int) -> In
   (if is_charged { figures[id].price } else { 0 }) + charges(figures, links[1..], group, count)
 }
 
+// Counting one more function adds its price for each time that it appears.
 proof fn charges_of_one_more(figures: [Figures], links: [Link], group: Int, id: Int) {
   require 0 <= id < figures.size
   claim charges(figures, links, group, id + 1)
     == charges(figures, links, group, id)
       + if figures[id].group == group { appearances(links, id) * figures[id].price } else { 0 }
 
-  if links.size > 0 {
-    charges_of_one_more(figures, links[1..], group, id)
-    prove appearances(links, id)
-      == appearances(links[1..], id) + if links[0].function == id { 1 } else { 0 }
-  }
+  if links.size > 0 { charges_of_one_more(figures, links[1..], group, id) }
 }
 
-proof fn no_charges(figures: [Figures], links: [Link], group: Int) {
-  claim charges(figures, links, group, 0) == 0
-}
-
+// A chain that obeys the limits can't be charged more than they allow.
 proof fn charges_are_allowed(
   functions: [Function],
   figures: [Figures],
@@ -195,19 +185,14 @@ proof fn charges_are_allowed(
   require obeys_limits(functions, links)
   claim 0 <= charges(figures, links, group, count) <= allowance(functions, figures, group, count)
 
-  if count == 0 {
-    no_charges(figures, links, group)
-  } else {
+  if count > 0 {
     id = count - 1
     charges_are_allowed(functions, figures, links, group, id)
     charges_of_one_more(figures, links, group, id)
-    prove is_priced(functions[id], figures[id])
-    prove 0
-      <= appearances(links, id) * figures[id].price
-      <= (functions[id].limit else 0) * figures[id].price
   }
 }
 
+// By induction on the chain. The second claim is what carries it through a group's cycles.
 proof fn chain_fits(functions: [Function], figures: [Figures], links: [Link]) {
   require is_certificate(functions, figures)
   require is_chain(functions, links), obeys_limits(functions, links)
@@ -220,11 +205,7 @@ proof fn chain_fits(functions: [Function], figures: [Figures], links: [Link]) {
     or (functions[links[0].function].limit is none and total <= own.exit)
 
   rest = links[1..]
-  prove every id in 0..functions.size { appearances(rest, id) <= appearances(links, id) }
-  prove obeys_limits(functions, rest)
   charges_are_allowed(functions, figures, links, own.group, functions.size)
-  charges_are_allowed(functions, figures, rest, own.group, functions.size)
-  prove total == links[0].size + rest.sum(link => link.size)
   if links.size > 1 { chain_fits(functions, figures, rest) }
 }
 

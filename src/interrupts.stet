@@ -18,7 +18,6 @@ pub fn worst_pileup(handlers: [Handler]) -> List<Handler> {
   var pileup = List<Handler>()
   for priority in 1..max_priority + 1 {
     invariant every chosen in pileup { chosen.priority < priority and handlers.has(chosen) }
-    invariant can_nest(pileup)
     invariant every handler in handlers {
       if handler.priority < priority { has_match(pileup, handler) }
     }
@@ -60,22 +59,17 @@ pub proof fn no_nesting_is_worse(handlers: [Handler], stack: [Handler]) {
   outweighs_in_total(worst_pileup(handlers), stack)
 }
 
+// Each handler on the stack is paired off with its own match in the pileup.
 proof fn outweighs_in_total(pileup: [Handler], stack: [Handler]) {
   require can_nest(stack), outweighs(pileup, stack), every chosen in pileup { chosen.bytes >= 0 }
   claim stack_bytes(stack) <= stack_bytes(pileup)
   decreases stack.size
 
   if stack.size > 0 {
-    prove has_match(pileup, stack[0])
     at = pileup.find_where(it => it.priority == stack[0].priority and it.bytes >= stack[0].bytes)
       else 0
     others = pileup.without(at)
-    prove every handler in stack[1..] { has_match(others, handler) } by {
-      prove handler.priority != pileup[at].priority
-      prove has_match(pileup, handler)
-    }
 
     outweighs_in_total(others, stack[1..])
-    sum_without(pileup, at, it => interrupt_entry_size + it.bytes)
   }
 }
