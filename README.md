@@ -89,8 +89,8 @@ assumed not to overwrite code or return addresses.
 
 **Tested**
 - An emulator runs random programs down every path, with interrupts. It never goes over a printed
-  bound, and it meets the bound exactly on programs with no limits, and on well-formed ones with one.
-  A well-formed program is unknown exactly when it can reach a cycle with no limit.
+  bound. It meets the bound exactly if there are no limits, or if there's one and every call can be
+  skipped. A well-formed program is unknown exactly when it can reach a cycle with no limit.
 - Each reason for an unknown answer, each mistake in a task file, and that a function with 2^80 paths
   to it is analyzed once.
 - Full images of 16 MiB. One with 130,000 functions took 0.2 s and 130 MB, and the worst of
