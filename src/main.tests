@@ -2,7 +2,7 @@
 import server/scenarios { CommandResult, run_command, start_command }
 import ./assembler { assemble }
 
-fn run_files(image: [u8], tasks: [u8], arguments: Str = "image tasks") -> CommandResult {
+pub fn run_files(image: [u8], tasks: [u8], arguments: Str = "image tasks") -> CommandResult {
   var result = CommandResult {}
   scenarios.run(main, autostart: false, files: [("image", image), ("tasks", tasks)], () => {
     result = run_command(arguments)

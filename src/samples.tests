@@ -1,0 +1,142 @@
+// Draws random programs, each with its task file and an emulator that's set up in the same way.
+import random { Rng }
+import ./assembler { assemble }
+import ./emulator { Machine }
+
+// Tasks, handlers, sites, targets and limited functions are given by label.
+pub data Sample {
+  source: Text = "",
+  tasks: List<Text> = [],
+  handlers: List<(Text, Int)> = [],
+  targets: List<(Text, List<Text>)> = [],
+  limits: List<(Text, Int)> = [],
+}
+
+// The image is the machine's memory.
+pub data Firmware {
+  machine: Machine,
+  task_file: Text = "",
+  tasks: List<Int> = [],
+  names: Map<Text, Int> = Map(),
+}
+
+pub fn Sample.build(self) -> Firmware {
+  code = assemble(@source)
+  var built = Firmware { machine: Machine { memory: code.image.bytes } }
+  for label, address in code.labels {
+    built.task_file.add("function {label} 0x{address.hex(1)}\n")
+    built.names[label] = address
+  }
+
+  for label in @tasks {
+    built.task_file.add("task {label}\n")
+    built.tasks.push(code.address(label))
+  }
+
+  for (label, priority) in @handlers {
+    built.task_file.add("interrupt {label} {priority}\n")
+    built.machine.handlers.push((code.address(label), priority))
+  }
+
+  for (site, labels) in @targets {
+    built.task_file.add("targets {site} {labels.join(" ")}\n")
+    built.machine.targets[code.address(site)] = labels.map(label => Int(code.address(label)))
+  }
+
+  for (label, limit) in @limits {
+    built.task_file.add("limit {label} {limit}\n")
+    built.machine.limits[code.address(label)] = limit
+  }
+
+  built
+}
+
+// Up to three of `count` places, in any order. One may be there twice.
+pub fn random_tasks(edit rng: Rng, count: Size) -> List<Int> {
+  List.filled_by(1 + rng.below(3), _ => rng.below(count))
+}
+
+// A program's handlers choose among these three, so that they often tie.
+pub fn random_priorities(edit rng: Rng) -> List<Int> {
+  List.filled_by(3, _ => if rng.below(2) == 0 {
+    rng.between(1, 255)
+  } else {
+    [1, 2, 127, 128, 254, 255][rng.below(6)]
+  })
+}
+
+// Well-formed functions f0, f1 and so on, in which every call can be skipped. Also returns which
+// functions each one calls.
+pub fn random_functions(edit rng: Rng, count: Size) -> (Sample, List<List<Int>>) {
+  var sample = Sample {}, callees = List.filled(count, List<Int>())
+  for f in 0..count {
+    registers = rng.below(4)
+    sample.source.add("f{f}: push {registers}\n")
+    for c in 0..rng.below(3) {
+      size = rng.below(40)
+      is_tail = rng.below(4) == 0
+
+      // Most calls go to later functions, or nearly every program would be recursive.
+      chosen = List.filled_by(1 + rng.below(2), _ => max(rng.below(count), rng.below(count)))
+      callees[f].extend(chosen)
+      operand = if chosen.size == 1 { "f{chosen[0]}" } else { "r" }
+      if chosen.size > 1 {
+        sample.targets.push(("site{f}_{c}", chosen.map(it => "f{it}")))
+      }
+
+      exit = if is_tail { "release {size}; pop {registers};" } else { "" }
+      sample.source.add("reserve {size}; branch skip{f}_{c}; {exit}\n")
+      sample.source.add("site{f}_{c}: {if is_tail { "tail" } else { "call" }} {operand}\n")
+      sample.source.add("skip{f}_{c}: release {size}\n")
+    }
+
+    sample.source.add("pop {registers}; ret\n")
+  }
+
+  (sample, callees)
+}
+
+// Any instructions in any order, so that paths share code, fall into each other and go wrong.
+pub fn random_code(edit rng: Rng) -> Sample {
+  var sample = Sample {}
+  count = 2 + rng.below(10)
+  priorities = random_priorities(edit rng)
+  for i in 0..count {
+    label = "i{rng.below(count)}"
+    choices: List<Text> = [
+      "ret",
+      "ret",
+      "ret",
+      "halt",
+      "work",
+      "push 1",
+      "pop 1",
+      "reserve 4",
+      "release 4",
+      "reserve 9",
+      "jump {label}",
+      "branch {label}",
+      "branch {label}",
+      "call {label}",
+      "call {label}",
+      "tail {label}",
+      "jump r",
+      "call r",
+      "tail r",
+    ]
+    instruction = choices[rng.below(choices.size)]
+    sample.source.add("i{i}: {instruction}\n")
+    if instruction.ends_with(" r") and rng.below(8) > 0 {
+      sample.targets.push(("i{i}", [label, "i{rng.below(count)}"]))
+    }
+
+    if sample.limits.size < 2 and rng.below(6) == 0 {
+      sample.limits.push(("i{i}", 1 + rng.below(2)))
+    }
+
+    if rng.below(12) == 0 { sample.handlers.push(("i{i}", priorities[rng.below(2)])) }
+  }
+
+  sample.tasks = random_tasks(edit rng, count).map(i => "i{i}")
+  sample
+}
