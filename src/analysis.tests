@@ -1,36 +1,26 @@
 // Compares the command's answers with an emulator's, on random programs.
 import random
 import server/scenarios
+import ./audit { expect_real_chain, meets_several_limits_at_once }
 import ./main
-import ./printout { Line, read_answers }
+import ./printout { read_answers }
 import ./samples {
-  Firmware, Sample, random_code, random_functions, random_priorities, random_tasks,
+  Firmware, Sample, random_code, random_functions, random_priorities, random_recursions,
+  random_tasks,
 }
 
 const programs_per_seed = 10
 
 // Returns each task's printed bound and the most stack that the emulator uses, or none if it's
-// unknown.
+// unknown. It also checks each printed chain against the image.
 fn bounds_and_truths(firmware: Firmware) -> List<(Int, Int)?> {
   result = main.run_files(firmware.machine.memory, firmware.task_file)
   answers = read_answers(firmware, result)
   List.filled_by(answers.size, i => {
     :bounded(bound, lines) = answers[i] else return none
-    if firmware.machine.limits.size <= 1 { expect_connected(firmware.tasks[i], lines) }
+    expect_real_chain(firmware.machine, firmware.tasks[i], lines)
     (bound, firmware.machine.most_stack_used(firmware.tasks[i]))
   })
-}
-
-// Each line of a chain is about the function that the line above it enters.
-fn expect_connected(task: Int, lines: [Line]) {
-  expect lines[0].function == task
-  for i in 1..lines.size {
-    expect match lines[i - 1].action {
-      :calls(_, callee) | :tail_calls(_, callee) => lines[i].function == callee
-      :is_entered(_) => lines[i].function == lines[i - 1].function
-      :is_deepest(_) => lines[i].action is :is_entered(_)
-    }
-  }
 }
 
 // Whether some chain of calls from the last in `path` repeats a function without meeting a limit.
@@ -41,7 +31,7 @@ fn has_unlimited_cycle(callees: [List<Int>], limited: [Int], path: [Int]) -> Boo
   })
 }
 
-test "well-formed programs get the emulator's answer, or more with several limits" (seed: u32)
+test "well-formed programs get the emulator's answer, or more if limits share a cycle" (seed: u32)
     with scenarios {
   var rng = random.new(seed)
   for _ in 0..programs_per_seed {
@@ -61,11 +51,14 @@ test "well-formed programs get the emulator's answer, or more with several limit
       handlers: handlers.map(f => ("f{f}", priorities[rng.below(3)])),
     }
 
-    for i, answer in bounds_and_truths(sample.build()) {
+    firmware = sample.build()
+    for i, answer in bounds_and_truths(firmware) {
       expect (answer is none)
         == (handlers + [tasks[i]]).any(f => has_unlimited_cycle(callees, limited, [f]))
       (bound, truth) = answer else continue
-      expect if limited.size <= 1 { bound == truth } else { bound >= truth }
+      entries = [firmware.tasks[i]] + firmware.machine.handlers.map(it => it.0)
+      is_exact = not entries.any(entry => meets_several_limits_at_once(firmware.machine, entry))
+      expect if is_exact { bound == truth } else { bound >= truth }
     }
   }
 }
@@ -79,5 +72,15 @@ test "whatever the code, a path neither goes wrong nor goes over a bound that wa
       (bound, truth) = answer else continue
       expect if sample.limits.is_empty() { bound == truth } else { bound >= truth }
     }
+  }
+}
+
+test "recursions that each have one limit get the emulator's answer, however they stack up" (
+  seed: u32,
+) with scenarios {
+  var rng = random.new(seed)
+  for answer in bounds_and_truths(random_recursions(edit rng).build()) {
+    (bound, truth) = answer else panic("every cycle has a limit")
+    expect bound == truth
   }
 }

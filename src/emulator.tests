@@ -15,10 +15,10 @@ pub data Machine {
 pub data Fault { address: Int }
 
 // `used` is the stack's size just after the address was pushed.
-data Saved { used: Int, address: Int, chain_size: Int }
+pub data Saved { used: Int, address: Int, chain_size: Int }
 
 // `chain` has the entry of each function that hasn't returned, for the limits to count.
-data State { pc: Int, used: Int, saved: List<Saved>, chain: List<Int> }
+pub data State { pc: Int, used: Int, saved: List<Saved>, chain: List<Int> }
 
 const finished = -1
 
@@ -30,6 +30,11 @@ pub fn Machine.most_stack_used(self, entry: Int, priority: Int = 0) -> Int fails
     if level > priority { on_top = max(on_top, 20 + @most_stack_used(handler, level)) }
   }
 
+  on_top + (@states_from(entry).map(state => state.used).max() else 0)
+}
+
+// Every state that the code can get to, with no interrupts.
+pub fn Machine.states_from(self, entry: Int) -> Set<State> fails Fault {
   start = State {
     pc: entry,
     used: 4,
@@ -37,15 +42,14 @@ pub fn Machine.most_stack_used(self, entry: Int, priority: Int = 0) -> Int fails
     chain: [entry],
   }
 
-  var seen = Set.of([start]), pending: List<State> = [start], most = 0
+  var seen = Set.of([start]), pending: List<State> = [start]
   while pending.pop() is some(state) {
-    most = max(most, state.used + on_top)
     for next in @step(state) {
       if next.pc != finished and @is_within_limits(next) and seen.add(next) { pending.push(next) }
     }
   }
 
-  most
+  seen
 }
 
 fn Machine.is_within_limits(self, state: State) -> Bool {
@@ -53,7 +57,7 @@ fn Machine.is_within_limits(self, state: State) -> Bool {
 }
 
 // The states that can come next.
-fn Machine.step(self, state: State) -> List<State> fails Fault {
+pub fn Machine.step(self, state: State) -> List<State> fails Fault {
   fault = Fault { address: state.pc }
   if state.pc % 4 != 0 or state.pc + 4 > @memory.size { fail fault }
   opcode = @memory[state.pc]

@@ -68,32 +68,58 @@ pub fn random_priorities(edit rng: Rng) -> List<Int> {
 // Well-formed functions f0, f1 and so on, in which every call can be skipped. Also returns which
 // functions each one calls.
 pub fn random_functions(edit rng: Rng, count: Size) -> (Sample, List<List<Int>>) {
-  var sample = Sample {}, callees = List.filled(count, List<Int>())
+  var sample = Sample {}, callees = List<List<Int>>()
   for f in 0..count {
-    registers = rng.below(4)
-    sample.source.add("f{f}: push {registers}\n")
-    for c in 0..rng.below(3) {
-      size = rng.below(40)
-      is_tail = rng.below(4) == 0
+    // Most calls go to later functions, or nearly every program would be recursive.
+    calls = List.filled_by(rng.below(3), _ => {
+      List.filled_by(1 + rng.below(2), _ => max(rng.below(count), rng.below(count)))
+    })
 
-      // Most calls go to later functions, or nearly every program would be recursive.
-      chosen = List.filled_by(1 + rng.below(2), _ => max(rng.below(count), rng.below(count)))
-      callees[f].extend(chosen)
-      operand = if chosen.size == 1 { "f{chosen[0]}" } else { "r" }
-      if chosen.size > 1 {
-        sample.targets.push(("site{f}_{c}", chosen.map(it => "f{it}")))
-      }
-
-      exit = if is_tail { "release {size}; pop {registers};" } else { "" }
-      sample.source.add("reserve {size}; branch skip{f}_{c}; {exit}\n")
-      sample.source.add("site{f}_{c}: {if is_tail { "tail" } else { "call" }} {operand}\n")
-      sample.source.add("skip{f}_{c}: release {size}\n")
-    }
-
-    sample.source.add("pop {registers}; ret\n")
+    sample.add_function(edit rng, f, calls)
+    callees.push(calls.flat_map(it => it))
   }
 
   (sample, callees)
+}
+
+// Two or three cycles of functions, each with one limit. Any function may call into a later cycle.
+pub fn random_recursions(edit rng: Rng) -> Sample {
+  sizes = List.filled_by(2 + rng.below(2), _ => 1 + rng.below(2))
+  count = sizes.sum()
+  var sample = Sample { tasks: random_tasks(edit rng, count).map(f => "f{f}") }, first = 0
+  for size in sizes {
+    end = first + size
+    for f in first..end {
+      var calls: List<List<Int>> = [[if f + 1 < end { f + 1 } else { first }]]
+      if end < count and rng.below(4) > 0 { calls.push([rng.between(end, count - 1)]) }
+      rng.shuffle(edit calls)
+      sample.add_function(edit rng, f, calls)
+    }
+
+    sample.limits.push(("f{first + rng.below(size)}", 1 + rng.below(3)))
+    first = end
+  }
+
+  sample
+}
+
+// `calls` has the targets of each of its calls.
+fn Sample.add_function(edit self, edit rng: Rng, f: Int, calls: [List<Int>]) {
+  registers = rng.below(4)
+  @source.add("f{f}: push {registers}\n")
+  for c, chosen in calls {
+    size = rng.below(40)
+    is_tail = rng.below(4) == 0
+    operand = if chosen.size == 1 { "f{chosen[0]}" } else { "r" }
+    if chosen.size > 1 { @targets.push(("site{f}_{c}", chosen.map(it => "f{it}"))) }
+
+    exit = if is_tail { "release {size}; pop {registers};" } else { "" }
+    @source.add("reserve {size}; branch skip{f}_{c}; {exit}\n")
+    @source.add("site{f}_{c}: {if is_tail { "tail" } else { "call" }} {operand}\n")
+    @source.add("skip{f}_{c}: release {size}\n")
+  }
+
+  @source.add("pop {registers}; ret\n")
 }
 
 // Any instructions in any order, so that paths share code, fall into each other and go wrong.

@@ -1,0 +1,95 @@
+// Checks a printed answer against the image, by running the emulator on it.
+import graph
+import ./emulator { Machine, State }
+import ./printout { Line }
+
+// Checks each line of a task's chain, and that the lines fit together wherever README.md says they
+// do.
+pub fn expect_real_chain(machine: Machine, task: Int, lines: [Line]) {
+  var entry = task, priority = 0, start = 0
+  for i, line in lines {
+    :is_entered(level) = line.action else continue
+    expect_real_calls(machine, entry, lines[start..i])
+    expect line.size == 20 and line.times == 1
+    expect level > priority and machine.handlers.has((line.function, level))
+    (entry, priority, start) = (line.function, level, i + 1)
+  }
+
+  expect_real_calls(machine, entry, lines[start..])
+}
+
+// These are the lines of one task or handler.
+fn expect_real_calls(machine: Machine, entry: Int, lines: [Line]) {
+  for line in lines { expect is_real_frame(machine, line) }
+  for function, limit in machine.limits {
+    expect lines.filter(line => line.function == function).sum(line => line.times) <= limit
+  }
+
+  expect lines.find_where(line => line.action is :is_deepest(_)) == lines.size - 1
+  if meets_several_limits_at_once(machine, entry) { return }
+
+  // Each frame belongs to the function that the one above it enters, even as a round repeats.
+  var expected = entry
+  for round in lines.chunks_by(line => line.times) {
+    for _ in 0..round[0].times {
+      for line in round {
+        expect line.function == expected
+        if line.action is :calls(_, callee) | :tail_calls(_, callee) { expected = callee }
+      }
+    }
+  }
+}
+
+// Whether the function can get to the line's address, and do what it says with a frame of its size.
+fn is_real_frame(machine: Machine, line: Line) -> Bool {
+  own = [line.function]
+  with_room_to_return(machine).states_from(line.function).any(state => {
+    state.chain == own and match line.action {
+      :calls(site, callee) =>
+        state.pc == site and state.used == line.size and enters(machine, state, callee, 4)
+      :tail_calls(site, callee) =>
+        state.pc == site and line.size == 0 and enters(machine, state, callee, 0)
+      :is_deepest(site) => state.pc == site and makes_frame(machine, state, line.size)
+      :is_entered(_) => false
+    }
+  })
+}
+
+// Whether this is the instruction that makes the frame so large, or the start of one that's only a
+// return address.
+fn makes_frame(machine: Machine, state: State, size: Int) -> Bool {
+  if size == 4 { return state.chain == [state.pc] }
+  state.used < size
+    and machine.step(state).any(next => next.chain == state.chain and next.used == size)
+}
+
+fn enters(machine: Machine, state: State, callee: Int, pushed: Int) -> Bool {
+  machine.step(state)
+    .any(next => next.chain == state.chain + [callee] and next.used == state.used + pushed)
+}
+
+// Whether a run from the entry can meet a recursion that has more than one limit in it.
+pub fn meets_several_limits_at_once(machine: Machine, entry: Int) -> Bool {
+  var callees = Map<Int, Set<Int>>()
+  for state in with_room_to_return(machine).states_from(entry) {
+    for i in 1..state.chain.size {
+      _ = callees.get_or_insert(state.chain[i - 1], Set()).add(state.chain[i])
+    }
+  }
+
+  limited = machine.limits.keys()
+  limited.any(a => limited.any(b => a != b and leads_to(callees, a, b) and leads_to(callees, b, a)))
+}
+
+fn leads_to(callees: Map<Int, Set<Int>>, from: Int, to: Int) -> Bool {
+  graph.reachable([from], caller => callees.get(caller)?.keys() else []).has(to)
+}
+
+// The code after a call counts if the callee can return at all, and that may take one more
+// appearance of a function than its limit allows.
+fn with_room_to_return(machine: Machine) -> Machine {
+  Machine {
+    ..machine,
+    limits: Map.of_pairs(machine.limits.map((entry, limit) => (entry, max(limit, 2)))),
+  }
+}
