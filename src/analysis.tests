@@ -5,8 +5,8 @@ import ./audit { expect_real_chain, meets_several_limits_at_once }
 import ./main
 import ./printout { read_answers }
 import ./samples {
-  Firmware, Sample, random_code, random_functions, random_priorities, random_recursions,
-  random_tasks,
+  Firmware, Sample, random_bytes, random_code, random_functions, random_priorities,
+  random_recursions, random_tasks,
 }
 
 const programs_per_seed = 10
@@ -82,5 +82,17 @@ test "recursions that each have one limit get the emulator's answer, however the
   for answer in bounds_and_truths(random_recursions(edit rng).build()) {
     (bound, truth) = answer else panic("every cycle has a limit")
     expect bound == truth
+  }
+}
+
+test "an image of raw bytes gets a bound that holds, or a list of problems" (seed: u32)
+    with scenarios {
+  var rng = random.new(seed)
+  for _ in 0..programs_per_seed {
+    firmware = random_bytes(edit rng)
+    for answer in bounds_and_truths(firmware) {
+      (bound, truth) = answer else continue
+      expect if firmware.machine.limits.is_empty() { bound == truth } else { bound >= truth }
+    }
   }
 }

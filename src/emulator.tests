@@ -63,6 +63,7 @@ pub fn Machine.step(self, state: State) -> List<State> fails Fault {
   opcode = @memory[state.pc]
   operand =
     Int(@memory[state.pc + 1]) * 65536 + Int(@memory[state.pc + 2]) * 256 + @memory[state.pc + 3]
+  if operand >= operand_limit(opcode) { fail fault }
   register_bytes = 4 * operand.to_radix(2, 0).count("1")
   destinations: List<Int> = if opcode is 0x40..=0x43 {
     @targets.get(state.pc) else fail fault
@@ -93,6 +94,14 @@ pub fn Machine.step(self, state: State) -> List<State> fails Fault {
     0x33 | 0x43 => destinations.map(pc => State { ..state, pc, chain: state.chain + [pc] })
     else => fail fault
   }
+}
+
+// The bits of an operand that an instruction doesn't use have to be zero.
+table operand_limit(opcode: u8) -> Int {
+  0x01 or 0x02        => 1
+  0x20..=0x23         => 0x1_0000
+  0x24 or 0x40..=0x43 => 16
+  else                => 0x100_0000
 }
 
 // A return address that's been popped is lost, since an interrupt can overwrite it.

@@ -166,3 +166,51 @@ pub fn random_code(edit rng: Rng) -> Sample {
   sample.tasks = random_tasks(edit rng, count).map(i => "i{i}")
   sample
 }
+
+// An image of raw bytes, which may end in the middle of a word. Its task file fits it.
+pub fn random_bytes(edit rng: Rng) -> Firmware {
+  count = 1 + rng.below(12)
+  var machine = Machine { memory: [] }, text = ""
+  for _ in 0..count { machine.memory.put_be32(random_word(edit rng, count)) }
+  machine.memory.extend(rng.bytes(rng.below(4)))
+
+  tasks = random_tasks(edit rng, count).map(i => 4 * i)
+  for task in tasks { text.add("task 0x{task.hex(1)}\n") }
+  for i in 0..count {
+    (here, other) = (4 * i, 4 * rng.below(count))
+    word = machine.memory.load_be32(here)
+    if word >> 4 is 0x400_0000 | 0x420_0000 | 0x430_0000 {
+      text.add("targets 0x{here.hex(1)} 0x{other.hex(1)}\n")
+      machine.targets[here] = [other]
+    }
+
+    if machine.limits.size < 2 and rng.below(6) == 0 {
+      text.add("limit 0x{here.hex(1)} 2\n")
+      machine.limits[here] = 2
+    }
+
+    if rng.below(16) == 0 {
+      priority = rng.between(1, 255)
+      text.add("interrupt 0x{here.hex(1)} {priority}\n")
+      machine.handlers.push((here, priority))
+    }
+  }
+
+  Firmware { machine, task_file: text, tasks }
+}
+
+// Most words are instructions or nearly so, or hardly any image would get past its first.
+fn random_word(edit rng: Rng, word_count: Size) -> u32 {
+  opcodes = [
+    0x01, 0x02, 0x10, 0x1f, 0x20, 0x21, 0x22, 0x23, 0x24, 0x30, 0x31, 0x32, 0x33, 0x40, 0x42, 0x43,
+  ]
+  opcode = if rng.below(8) == 0 { rng.below(256) } else { opcodes[rng.below(opcodes.size)] }
+  operand = match rng.below(8) {
+    0 => rng.below(1 << 24)
+    1 => [15, 16, 0xffff, 0x1_0000, 0xff_fffc, 0xff_ffff][rng.below(6)]
+    2 => rng.below(4 * word_count + 8)
+    else => if opcode is 0x20..=0x33 { 4 * rng.below(word_count + 1) } else { 0 }
+  }
+
+  u32(opcode << 24 | operand)
+}

@@ -1,0 +1,75 @@
+// Runs the command on task files and images that were good until they were damaged.
+import random { Rng }
+import server/scenarios { CommandResult }
+import ./main
+import ./samples { random_code }
+
+const files_per_seed = 10
+
+// Words that are at the edge of what a task file allows, or just past it.
+const odd_words = """
+  # function task interrupt targets limit i0 i99 é \u{feff} \u{0} \u{1b}[2J
+  0 1 -1 +1 255 256 4294967295 4294967296 9223372036854775807 9223372036854775808
+  0x 0x0 0x2 0X4 0x-4 0xfffffc 0x1000000 0x7ffffffffffffffc 0xfffffffffffffffc
+  """
+
+fn damage_bytes(edit rng: Rng, edit bytes: List<u8>) {
+  at = rng.below(bytes.size + 1)
+  match rng.below(4) {
+    0 => bytes.truncate(at)
+    1 => bytes.insert(at, u8(rng.below(256)))
+    2 => if at < bytes.size { _ = bytes.remove(at) }
+    else => if at < bytes.size { bytes[at] ^= u8(1 << rng.below(8)) }
+  }
+}
+
+fn with_odd_word(edit rng: Rng, text: Str) -> Text {
+  var lines = text.lines().map(line => line.words().map(word => "{word}"))
+  edit words = lines[rng.below(lines.size)]
+  at = rng.below(words.size + 1)
+  choices = odd_words.words().list() + ["", "\r", "\n"]
+  odd = choices[rng.below(choices.size)]
+  if at < words.size and rng.below(4) > 0 { words[at] = odd } else { words.insert(at, odd) }
+  lines.map(line => line.join(" ")).join("\n")
+}
+
+// The command either answers for every `task` line, or prints nothing but one line of reason.
+fn expect_answers_or_reason(result: CommandResult, task_file: [u8]) {
+  text = task_file.utf8() else {
+    expect result
+      == CommandResult { exit_code: 2, stderr: "stackdepth: \"tasks\": it isn't UTF-8 text\n" }
+    return
+  }
+
+  if result.exit_code == 2 {
+    expect result.stdout == "" and result.stderr.starts_with("stackdepth: tasks:")
+    expect result.stderr.bytes.find_where(byte => byte < ' ') == result.stderr.size - 1
+    return
+  }
+
+  titles = result.stdout.lines().filter(line => line.starts_with("task "))
+  expect titles.size == text.lines().count(line => line.words().first() == "task")
+  expect result.exit_code == if titles.any(title => title.contains(": unknown, ")) { 1 } else { 0 }
+  expect result.stderr == ""
+}
+
+test "a damaged task file or image gets answers or a reason" (seed: u32) with scenarios {
+  var rng = random.new(seed)
+  for _ in 0..files_per_seed {
+    firmware = random_code(edit rng).build()
+    var image = copy firmware.machine.memory, tasks = copy firmware.task_file.bytes
+    match rng.below(3) {
+      0 => tasks = with_odd_word(edit rng, firmware.task_file).into_bytes()
+      1 => for _ in 0..=rng.below(3) { damage_bytes(edit rng, edit tasks) }
+      else => for _ in 0..=rng.below(3) { damage_bytes(edit rng, edit image) }
+    }
+
+    expect_answers_or_reason(main.run_files(image, tasks), tasks)
+  }
+}
+
+test "any bytes at all get answers or a reason" (image: List<u8>, tasks: List<u8>, has_task: Bool)
+    with scenarios {
+  task_file = concat([if has_task { "task 0x0\n" } else { "" }, tasks])
+  expect_answers_or_reason(main.run_files(image, task_file), task_file)
+}
