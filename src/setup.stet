@@ -20,6 +20,9 @@ data Mistake { message: Text }
 type Reader { image: read Image, addresses: Map<Text, Address> = Map(), setup: Setup = Setup {} }
 
 pub fn parse(text: Str, image: Image) -> Setup {
+  claim never panics
+  claim terminates
+
   var reader = Reader { image }
 
   // Names are read first, so that the order of the lines doesn't matter.
