@@ -1,6 +1,7 @@
 // Puts the steps together, to give an answer for each task.
 import ./bounds { Bounds }
 import ./chain { Chain, Frame }
+import ./coverage { Findings }
 import ./interrupts { Handler }
 import ./isa { Address, Image, interrupt_entry_size }
 import ./program { Function, FunctionId }
@@ -22,6 +23,15 @@ pub fn analyze(image: Image, setup: Setup) -> Analysis {
   entries = setup.tasks + setup.interrupts.map(it => it.handler)
   found = walk.find_functions(image, entries, setup.hints)
   var analysis = Analysis { ids: take found.ids, bounds: bounds.solve(take found.functions) }
+  findings = Findings {
+    image,
+    hints: setup.hints,
+    functions: analysis.functions(),
+    ids: analysis.ids,
+    trail: found.trail,
+  }
+
+  if not findings.cover_every_path() { panic("the walk missed a path") }
   analysis.pileup = analysis.pile_up(setup.interrupts)
   analysis
 }

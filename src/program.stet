@@ -1,5 +1,6 @@
 // What the machine code says about each function: how deep its own frame gets, and what it calls.
 import ./isa { Address }
+import ./trail { Trail }
 
 // A position in a list of functions.
 pub type FunctionId = Size
@@ -15,7 +16,7 @@ pub data Hints {
   limits: Map<Address, Limit> = Map(),
 }
 
-pub data Program { functions: List<Function> = [], ids: Map<Address, FunctionId> = Map() }
+pub data Program { functions: List<Function>, ids: Map<Address, FunctionId>, trail: Trail }
 
 // A frame's size includes its return address.
 pub data Function {

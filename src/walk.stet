@@ -6,6 +6,7 @@
 // side, from a list of work, and nothing here is recursive.
 import ./isa { Address, Image, Target, return_address_size, word_size }
 import ./program { Call, Function, FunctionId, Hints, Problem, ProblemKind, Program }
+import ./trail { Trail, Visit, unvisited }
 
 // A place in a function, and the size of its frame on getting there.
 data Position { function: FunctionId, address: Address, depth: Size }
@@ -15,9 +16,6 @@ type Work = follow(Position) | resume_after(Position) | mark_returning(FunctionI
 // Until a function is known to return, this holds the work that has to wait for that.
 type Return = not_seen(List<Work>) | seen
 
-// A function's first visit to an instruction. A depth of 0 means that nothing has visited it.
-data Visit { function: u32, depth: Size }
-
 type Walk {
   image: read Image,
   hints: read Hints,
@@ -25,11 +23,7 @@ type Walk {
   returns: List<Return> = [],
   ids: Map<Address, FunctionId> = Map(),
   work: List<Work> = [],
-
-  // Nearly every instruction is in just one function, so the first to reach it has a slot for its
-  // word. Any other that jumps into the same code uses the map.
-  first_visits: List<Visit>,
-  later_visits: Map<(FunctionId, Address), Size> = Map(),
+  trail: Trail,
 
   // Many paths can run into the same problem, but it's only listed once.
   reported: Set<(FunctionId, Problem)> = Set(),
@@ -39,13 +33,8 @@ type Walk {
 pub fn find_functions(image: Image, entries: [Address], hints: Hints = Hints {}) -> Program {
   require entries.all(entry => image.has_word(entry))
 
-  unvisited = Visit { function: 0, depth: 0 }
-  var walk = Walk {
-    image,
-    hints,
-    first_visits: List.filled(image.bytes.size / word_size, unvisited),
-  }
-
+  first_visits = List.filled(image.bytes.size / word_size, unvisited)
+  var walk = Walk { image, hints, trail: Trail { first_visits } }
   for entry in entries { _ = walk.function_at(entry) }
   while walk.work.pop() is some(next) {
     match next {
@@ -55,7 +44,8 @@ pub fn find_functions(image: Image, entries: [Address], hints: Hints = Hints {})
     }
   }
 
-  Program { functions: take walk.functions, ids: take walk.ids }
+  walk.trail.returns = walk.returns.map(it => it is :seen)
+  Program { functions: take walk.functions, ids: take walk.ids, trail: take walk.trail }
 }
 
 // Returns the function that starts here, and plans to walk it if it's new.
@@ -105,25 +95,14 @@ fn Walk.follow(edit self, start: Position) {
 
 // Records a visit. If it's not the first, it has to find the stack as the first one did.
 fn Walk.is_first_visit(edit self, here: Position) -> Bool {
-  edit first = @first_visits[here.address / word_size]
-  if first.depth == 0 {
-    first = Visit { function: u32(here.function), depth: here.depth }
-    return true
+  visit = Visit {
+    function: u32(here.function),
+    calls_before: u32(@functions[here.function].calls.size),
+    depth: here.depth,
   }
 
-  place = (here.function, here.address)
-  earlier_depth: Size? = if first.function == here.function {
-    first.depth
-  } else {
-    @later_visits.get(place)
-  }
-
-  if earlier_depth is none {
-    @later_visits[place] = here.depth
-    return true
-  }
-
-  if earlier_depth != here.depth { @report(here, :uneven_depth) }
+  earlier = @trail.record(here.address, visit) else return true
+  if earlier.depth != here.depth { @report(here, :uneven_depth) }
   false
 }
 
