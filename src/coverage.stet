@@ -2,8 +2,12 @@
 //
 // It looks at each visited instruction by itself, and asks whether all that can come next was
 // visited too. It trusts nothing about how the walk went, so the walk can be changed freely.
+part safety
+
 import parallel
+import ./certificate { Figures, Link }
 import ./isa { Address, Image, Target, return_address_size, word_size }
+import ./machine { Activation, State }
 import ./program { Function, FunctionId, Hints }
 import ./trail { Trail, Visit }
 
@@ -16,7 +20,19 @@ pub data Findings {
   trail: read Trail,
 }
 
+pub spec fn is_covered(found: Findings) -> Bool {
+  (every id in 0..found.functions.size { found.covers_entry(id) }) and every id: u32 {
+    every address: Address {
+      if address % word_size == 0 and found.trail.visit(id, address) is some(visit) {
+        found.covers_visit(id, address, visit)
+      }
+    }
+  }
+}
+
 pub fn Findings.cover_every_path(self) -> Bool {
+  claim if result { is_covered(self) }
+
   all_pass(@functions.size, id => @covers_entry(id))
     and all_pass(@trail.first_visits.size, word => {
       visit = @trail.first_visits[word]

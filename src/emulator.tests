@@ -20,7 +20,16 @@ pub data Saved { used: Int, address: Int, chain_size: Int }
 // `chain` has the entry of each function that hasn't returned, for the limits to count.
 pub data State { pc: Int, used: Int, saved: List<Saved>, chain: List<Int> }
 
-const finished = -1
+pub const finished = -1
+
+pub fn start(entry: Int) -> State {
+  State {
+    pc: entry,
+    used: 4,
+    saved: [Saved { used: 4, address: finished, chain_size: 0 }],
+    chain: [entry],
+  }
+}
 
 // It doesn't end if the stack can grow forever.
 pub fn Machine.most_stack_used(self, entry: Int, priority: Int = 0) -> Int fails Fault {
@@ -35,14 +44,7 @@ pub fn Machine.most_stack_used(self, entry: Int, priority: Int = 0) -> Int fails
 
 // Every state that the code can get to, with no interrupts.
 pub fn Machine.states_from(self, entry: Int) -> Set<State> fails Fault {
-  start = State {
-    pc: entry,
-    used: 4,
-    saved: [Saved { used: 4, address: finished, chain_size: 0 }],
-    chain: [entry],
-  }
-
-  var seen = Set.of([start]), pending: List<State> = [start]
+  var seen = Set.of([start(entry)]), pending: List<State> = [start(entry)]
   while pending.pop() is some(state) {
     for next in @step(state) {
       if next.pc != finished and @is_within_limits(next) and seen.add(next) { pending.push(next) }

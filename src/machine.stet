@@ -1,0 +1,90 @@
+// How the Wren runs, from README.md. The claims about stack use are stated in these terms, and the
+// command never runs any of it.
+import ./isa { Address, Image, Target }
+import ./program { Hints }
+
+// One entry into a function. `frame` is what it has on the stack, including its return address, and
+// is 0 once it has returned or left by a tail call. A caller's `pc` stays at its call.
+pub spec data Activation { entry: Int, pc: Int, frame: Int }
+
+// After a run has gone wrong, nothing is known of what the processor does.
+pub spec type Status = running | returning | stopped | gone_wrong
+
+// A task or a handler at some moment. Its outermost caller is first.
+pub spec data State { callers: [Activation], current: Activation, status: Status }
+
+// The state after one step for each choice, which picks a way at a branch or an indirect target.
+pub spec fn run(image: Image, hints: Hints, entry: Int, choices: [Size]) -> State {
+  choice = choices.last() else return entered([], entry)
+  step(image, hints, run(image, hints, entry, choices[..choices.size - 1]), choice)
+}
+
+pub spec fn step(image: Image, hints: Hints, state: State, choice: Size) -> State {
+  match state.status {
+    :running => execute(image, hints, state, choice)
+    :returning => back_in_caller(state)
+    :stopped | :gone_wrong => state
+  }
+}
+
+pub spec fn execute(image: Image, hints: Hints, state: State, choice: Size) -> State {
+  wrong = State { ..state, status: :gone_wrong }
+  (pc, frame) = (state.current.pc, state.current.frame)
+  site = Address.of(pc) else return wrong
+  instruction = image.fetch(site) else return wrong
+  match instruction {
+    :work => moved(state, pc + 4, frame)
+    :grow(size) => moved(state, pc + 4, frame + size)
+    :shrink(size) => if frame - size < 4 { wrong } else { moved(state, pc + 4, frame - size) }
+    :set_stack_pointer => wrong
+    :branch(address) => moved(state, if choice == 0 { pc + 4 } else { address }, frame)
+    :jump(target) => {
+      address = destination(hints, site, target, choice) else return wrong
+      moved(state, address, frame)
+    }
+    :call(target) => {
+      entry = destination(hints, site, target, choice) else return wrong
+      entered(state.callers + [state.current], entry)
+    }
+    :tail_call(target) => {
+      entry = destination(hints, site, target, choice) else return wrong
+      if frame != 4 { return wrong }
+      entered(state.callers + [Activation { ..state.current, frame: 0 }], entry)
+    }
+    :ret => if frame != 4 { wrong } else { State { ..moved(state, pc, 0), status: :returning } }
+    :halt => State { ..state, status: :stopped }
+  }
+}
+
+pub spec fn destination(hints: Hints, site: Address, target: Target, choice: Size) -> Address? {
+  if target is :direct(address) { return address }
+  listed = hints.targets.get(site) else return none
+  if choice < listed.size { listed[choice] } else { listed.last() }
+}
+
+// A caller that left by a tail call has returned too.
+pub spec fn back_in_caller(state: State) -> State {
+  caller = state.callers.last() else return State { ..state, status: :stopped }
+  callers = state.callers[..state.callers.size - 1]
+  if caller.frame == 0 {
+    return State { callers, current: caller, status: :returning }
+  }
+
+  State { callers, current: Activation { ..caller, pc: caller.pc + 4 }, status: :running }
+}
+
+spec fn entered(callers: [Activation], entry: Int) -> State {
+  State { callers, current: Activation { entry, pc: entry, frame: 4 }, status: :running }
+}
+
+spec fn moved(state: State, pc: Int, frame: Int) -> State {
+  State { ..state, current: Activation { entry: state.current.entry, pc, frame } }
+}
+
+pub spec fn call_chain(state: State) -> [Activation] { state.callers + [state.current] }
+
+pub spec fn bytes_used(state: State) -> Int { call_chain(state).sum(it => it.frame) }
+
+pub spec fn is_within_limits(hints: Hints, state: State) -> Bool {
+  every entry, limit in hints.limits { call_chain(state).count(it => it.entry == entry) <= limit }
+}
