@@ -1,6 +1,6 @@
 // How the Wren runs, from README.md. The claims about stack use are stated in these terms, and the
 // command never runs any of it.
-import ./isa { Address, Image, Target }
+import ./isa { Address, Image, Instruction, Target }
 import ./program { Hints }
 
 // One entry into a function. `frame` is what it has on the stack, including its return address, and
@@ -31,7 +31,7 @@ pub spec fn execute(image: Image, hints: Hints, state: State, choice: Size) -> S
   wrong = State { ..state, status: :gone_wrong }
   (pc, frame) = (state.current.pc, state.current.frame)
   site = Address.of(pc) else return wrong
-  instruction = image.fetch(site) else return wrong
+  instruction = instruction_at(image, site) else return wrong
   match instruction {
     :work => moved(state, pc + 4, frame)
     :grow(size) => moved(state, pc + 4, frame + size)
@@ -54,6 +54,38 @@ pub spec fn execute(image: Image, hints: Hints, state: State, choice: Size) -> S
     :ret => if frame != 4 { wrong } else { State { ..moved(state, pc, 0), status: :returning } }
     :halt => State { ..state, status: :stopped }
   }
+}
+
+// README.md's table of encodings.
+pub spec fn instruction_at(image: Image, address: Address) -> Instruction? {
+  opaque
+  if address % 4 != 0 or address + 4 > image.bytes.size { return none }
+  (opcode, high) = (image.bytes[address], Int(image.bytes[address + 1]))
+  low = u16(Int(image.bytes[address + 2]) * 0x100 + image.bytes[address + 3])
+  operand = high * 0x1_0000 + low
+  match opcode {
+    0x01 if operand == 0 => :halt
+    0x02 if operand == 0 => :ret
+    0x10..=0x1f => :work
+    0x20 if high == 0 => :grow(u16(4 * low.count_ones()))
+    0x21 if high == 0 => :shrink(u16(4 * low.count_ones()))
+    0x22 if high == 0 => :grow(low)
+    0x23 if high == 0 => :shrink(low)
+    0x24 if operand <= 15 => :set_stack_pointer
+    0x30 => :jump(:direct(operand))
+    0x31 => :branch(operand)
+    0x32 => :call(:direct(operand))
+    0x33 => :tail_call(:direct(operand))
+    0x40 if operand <= 15 => :jump(:indirect)
+    0x42 if operand <= 15 => :call(:indirect)
+    0x43 if operand <= 15 => :tail_call(:indirect)
+    else => none
+  }
+}
+
+// The command reads every word as the table says.
+pub proof fn decoder_follows_the_table(image: Image, address: Address) {
+  claim image.fetch(address) == instruction_at(image, address)
 }
 
 pub spec fn destination(hints: Hints, site: Address, target: Target, choice: Size) -> Address? {

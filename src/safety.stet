@@ -142,6 +142,10 @@ proof fn instruction_stays_on_trail(
     start,
     machine.execute(found.image, found.hints, state, choice),
   )
+
+  (id, site) = (id_at(found, state.current.entry), Address(state.current.pc))
+  machine.decoder_follows_the_table(found.image, site)
+  prove found.trail.visit(u32(id), site) is some(visit) and found.covers_visit(id, site, visit)
 }
 
 proof fn return_stays_on_trail(found: Findings, is_known: [Bool], start: Int, state: State) {
