@@ -37,7 +37,7 @@ pub type Bounds {
   recursions: Map<u32, Recursion> = Map(),
 
   // The results, which are all that `of` reads.
-  figures: List<Figures> = [],
+  pub readonly figures: List<Figures> = [],
 }
 
 pub fn solve(take functions: List<Function>) -> Bounds {
@@ -165,6 +165,7 @@ fn Bounds.known_bound(self, id: FunctionId) -> ByteCount {
 
 // Adds the frames that are responsible for a function's bound.
 pub fn Bounds.add_frames(self, start: FunctionId, edit chain: Chain) {
+  proved require start < @figures.size and @figures[start].is_known
   claim @of(start) == chain.bytes - (old chain).bytes
 
   bytes_before = chain.bytes

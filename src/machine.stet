@@ -120,3 +120,19 @@ pub spec fn bytes_used(state: State) -> Int { call_chain(state).sum(it => it.fra
 pub spec fn is_within_limits(hints: Hints, state: State) -> Bool {
   every entry, limit in hints.limits { call_chain(state).count(it => it.entry == entry) <= limit }
 }
+
+// The choices that a run has made so far. There may be any number of them.
+pub spec data History { choices: [Size] }
+
+// Whether no run from the entry goes wrong, or uses more than this while it keeps to the limits.
+pub spec fn is_bound(image: Image, hints: Hints, entry: Int, bytes: Int) -> Bool {
+  opaque
+  every history: History {
+    fits(hints, run(image, hints, entry, history.choices), bytes)
+  }
+}
+
+pub spec fn fits(hints: Hints, state: State, bytes: Int) -> Bool {
+  state.status is not :gone_wrong
+    and if is_within_limits(hints, state) { bytes_used(state) <= bytes }
+}

@@ -6,7 +6,24 @@
 part of coverage
 
 // No path from a function with a bound goes wrong, or uses more while it keeps to the limits.
-pub proof fn no_run_exceeds_its_bound(
+pub proof fn bound_holds(found: Findings, figures: [Figures], id: FunctionId) {
+  require is_covered(found), certificate.is_certificate(found.functions, figures)
+  require id < found.functions.size and figures[id].is_known
+  claim machine.is_bound(found.image, found.hints, found.functions[id].entry, figures[id].bound)
+
+  entry = found.functions[id].entry
+  prove every history: machine.History {
+    machine.fits(
+      found.hints,
+      machine.run(found.image, found.hints, entry, history.choices),
+      figures[id].bound,
+    )
+  } by {
+    no_run_exceeds_its_bound(found, figures, id, history.choices)
+  }
+}
+
+proof fn no_run_exceeds_its_bound(
   found: Findings,
   figures: [Figures],
   id: FunctionId,
