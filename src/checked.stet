@@ -1,5 +1,6 @@
 // Each function's bound, once the walk and the solver have both passed their checks.
 import ./bounds { Bounds }
+import ./chain { ByteCount }
 import ./coverage { Findings }
 import ./isa { Address, Image }
 import ./machine
@@ -51,7 +52,7 @@ pub fn CheckedBounds.new(image: Image, entries: [Address], hints: Hints) -> Chec
 }
 
 // The bound of the function that starts here, or none if it's unknown.
-pub spec fn bound_at(checked: CheckedBounds, entry: Address) -> Int? {
+pub spec fn bound_at(checked: CheckedBounds, entry: Address) -> ByteCount? {
   id = checked.ids.get(entry) else return none
   own = checked.bounds.figures.get(id) else return none
   if own.is_known and checked.bounds.functions.get(id)?.entry == entry { own.bound } else { none }

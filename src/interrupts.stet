@@ -60,7 +60,7 @@ pub proof fn no_nesting_is_worse(handlers: [Handler], stack: [Handler]) {
 }
 
 // Each handler on the stack is paired off with its own match in the pileup.
-proof fn outweighs_in_total(pileup: [Handler], stack: [Handler]) {
+pub proof fn outweighs_in_total(pileup: [Handler], stack: [Handler]) {
   require can_nest(stack), outweighs(pileup, stack), every chosen in pileup { chosen.bytes >= 0 }
   claim stack_bytes(stack) <= stack_bytes(pileup)
   decreases stack.size

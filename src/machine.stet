@@ -2,6 +2,7 @@
 // command never runs any of it.
 import ./isa { Address, Image, Instruction, Target }
 import ./program { Hints }
+import ./setup { Interrupt }
 
 // One entry into a function. `frame` is what it has on the stack, including its return address, and
 // is 0 once it has returned or left by a tail call. A caller's `pc` stays at its call.
@@ -135,4 +136,11 @@ pub spec fn is_bound(image: Image, hints: Hints, entry: Int, bytes: Int) -> Bool
 pub spec fn fits(hints: Hints, state: State, bytes: Int) -> Bool {
   state.status is not :gone_wrong
     and if is_within_limits(hints, state) { bytes_used(state) <= bytes }
+}
+
+// Whether these handlers can all be in progress, each on top of those before it.
+pub spec fn can_nest(sources: [Interrupt], stack: [Interrupt]) -> Bool {
+  (every it in stack { sources.has(it) }) and every i in 0..stack.size {
+    every j in i + 1..stack.size { stack[i].priority < stack[j].priority }
+  }
 }
