@@ -2,7 +2,7 @@
 part pileup
 
 import ./chain { Chain, Frame }
-import ./checked { CheckedBounds, bound_at }
+import ./checked { CheckedBounds, bound_at, run_fits }
 import ./interrupts { Handler }
 import ./isa { Address, Image, interrupt_entry_size }
 import ./machine
@@ -64,6 +64,11 @@ pub fn analyze(image: Image, setup: Setup) -> Analysis {
 pub fn Analysis.functions(self) -> [Function] { @checked.bounds.functions }
 
 pub fn Analysis.answer(self, task: Address) -> Answer {
+  // With this many bytes the task never overflows, and neither it nor a handler can go wrong.
+  claim if result is :bounded(chain) {
+    machine.is_enough(@checked.image, @checked.hints, @sources, task, chain.bytes)
+  }
+
   // It's unknown exactly when the task or one of the handlers is.
   claim (result is :bounded(_))
     == (bound_at(@checked, task) is not none and are_all_known(@checked, @sources))
@@ -87,6 +92,7 @@ pub fn Analysis.answer(self, task: Address) -> Answer {
     frames.push(frame)
   }
 
+  proof sum_is_enough(@checked, @sources, task, own_bytes, handler_frames.bytes)
   :bounded(frames)
 }
 

@@ -58,6 +58,22 @@ pub spec fn bound_at(checked: CheckedBounds, entry: Address) -> ByteCount? {
   if own.is_known and checked.bounds.functions.get(id)?.entry == entry { own.bound } else { none }
 }
 
+pub proof fn run_fits(checked: CheckedBounds, entry: Address, choices: [Size]) {
+  claim if bound_at(checked, entry) is some(bytes) {
+    machine.fits(checked.hints, machine.run(checked.image, checked.hints, entry, choices), bytes)
+  }
+
+  if bound_at(checked, entry) is some(bytes) {
+    prove machine.is_bound(checked.image, checked.hints, entry, bytes)
+    history = machine.History { choices }
+    prove machine.fits(
+      checked.hints,
+      machine.run(checked.image, checked.hints, entry, history.choices),
+      bytes,
+    )
+  }
+}
+
 pub fn CheckedBounds.id_of(self, entry: Address) -> FunctionId {
   claim result < @bounds.functions.size and @bounds.functions[result].entry == entry
   claim @bounds.of(result) == bound_at(self, entry)

@@ -144,3 +144,45 @@ pub spec fn can_nest(sources: [Interrupt], stack: [Interrupt]) -> Bool {
     every j in i + 1..stack.size { stack[i].priority < stack[j].priority }
   }
 }
+
+// A handler that has started, and the choices that it has made.
+pub spec data InProgress { source: Interrupt, choices: [Size] }
+
+// A task at any point of any path, and the handlers that are on top of it, each at any point of its
+// own. One that has finished took all its bytes with it, unless it went wrong, so it's left out.
+pub spec data Snapshot { choices: [Size], handlers: [InProgress] }
+
+// Whether the task is safe with a stack of this size, whichever path it takes and whenever
+// interrupts come.
+pub spec fn is_enough(
+  image: Image,
+  hints: Hints,
+  sources: [Interrupt],
+  task: Address,
+  bytes: Int,
+) -> Bool {
+  opaque
+  every moment: Snapshot {
+    if can_nest(sources, moment.handlers.map(it => it.source)) {
+      snapshot_fits(image, hints, task, moment, bytes)
+    }
+  }
+}
+
+// Nothing has gone wrong, and if each keeps to the limits, they fit. An interrupt pushes 20 bytes.
+pub spec fn snapshot_fits(
+  image: Image,
+  hints: Hints,
+  task: Address,
+  moment: Snapshot,
+  bytes: Int,
+) -> Bool {
+  own = run(image, hints, task, moment.choices)
+  on_top = moment.handlers.map(it => run(image, hints, it.source.handler, it.choices))
+  own.status is not :gone_wrong
+    and (every state in on_top { state.status is not :gone_wrong })
+    and if is_within_limits(hints, own)
+        and every state in on_top { is_within_limits(hints, state) } {
+          bytes_used(own) + on_top.sum(state => 20 + bytes_used(state)) <= bytes
+        }
+}

@@ -3,6 +3,7 @@ import io
 import system
 import ./analysis
 import ./isa { Image }
+import ./machine
 import ./report { Report }
 import ./setup { Setup }
 
@@ -40,6 +41,16 @@ fn read_setup(file: cli.File, image: Image) -> Setup {
 
 // Returns whether every task has a bound.
 fn print_report(image: Image, tasks: Setup) -> Bool {
+  // A number that's reported under a task's name is enough for that task.
+  claim before Report.task(_, name, answer) {
+    any task in tasks.tasks {
+      name == tasks.name(task)
+        and if answer is :bounded(chain) {
+          machine.is_enough(image, tasks.hints, tasks.interrupts, task, chain.bytes)
+        }
+    }
+  }
+
   found = analysis.analyze(image, tasks)
   report = Report { setup: tasks, functions: found.functions() }
   var is_bounded = true

@@ -1,4 +1,5 @@
-// The proof that the handlers which are added to a task are the heaviest that can nest.
+// The proof that the handlers which are added to a task are the heaviest that can nest, and that
+// the sum is enough.
 part of analysis
 
 // Whether each handler has its source's function and priority, and that function's bound.
@@ -55,5 +56,47 @@ proof fn chosen_are_heaviest(
     prove interrupts.outweighs(chosen, stack)
     interrupts.outweighs_in_total(chosen, stack)
     prove weight(checked, nesting.stack) == interrupts.stack_bytes(stack)
+  }
+}
+
+// The task and each handler are within their own bounds, and those handlers are a nesting.
+proof fn sum_is_enough(
+  checked: CheckedBounds,
+  sources: [Interrupt],
+  task: Address,
+  own: Int,
+  pileup: Int,
+) {
+  require bound_at(checked, task) == own
+  require are_all_known(checked, sources), is_heaviest(checked, sources, pileup)
+  claim machine.is_enough(checked.image, checked.hints, sources, task, own + pileup)
+
+  prove every moment: machine.Snapshot {
+    if machine.can_nest(sources, moment.handlers.map(it => it.source)) {
+      machine.snapshot_fits(checked.image, checked.hints, task, moment, own + pileup)
+    }
+  } by {
+    nesting = Nesting { stack: moment.handlers.map(it => it.source) }
+    prove weight(checked, nesting.stack) <= pileup
+    run_fits(checked, task, moment.choices)
+    prove every it in moment.handlers { sources.has(it.source) }
+    handlers_fit(checked, moment.handlers)
+  }
+}
+
+proof fn handlers_fit(checked: CheckedBounds, handlers: [machine.InProgress]) {
+  require every it in handlers { bound_at(checked, it.source.handler) is not none }
+
+  spec states =
+    handlers.map(it => machine.run(checked.image, checked.hints, it.source.handler, it.choices))
+  claim every state in states { state.status is not :gone_wrong }
+  claim if every state in states { machine.is_within_limits(checked.hints, state) } {
+    states.sum(state => 20 + machine.bytes_used(state))
+      <= weight(checked, handlers.map(it => it.source))
+  }
+
+  if handlers.last() is some(top) {
+    run_fits(checked, top.source.handler, top.choices)
+    handlers_fit(checked, handlers[..handlers.size - 1])
   }
 }

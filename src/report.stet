@@ -10,6 +10,8 @@ const size_column_width = 8
 pub data Report { setup: read Setup, functions: [Function] }
 
 pub fn Report.task(self, name: Str, answer: Answer) -> Text {
+  claim if answer is :bounded(chain) { result.starts_with("task {name}: {chain.bytes} bytes\n") }
+
   match answer {
     :bounded(chain) => {
       var text = "task {name}: {chain.bytes} bytes\n"
