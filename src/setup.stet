@@ -36,7 +36,14 @@ pub fn parse(text: Str, image: Image) -> Setup {
 // Calls `read` with the words of each line that has any, apart from its comment.
 fn each_line(text: Str, read: fn([Str]) fails Mistake) {
   for index, line in text.lines() {
-    words = line.cut('#').0.words().list()
+    (content, comment) = line.cut('#')
+
+    // An editor may show what follows as a line of its own, and losing a handler would be unsafe.
+    if (comment else "").trim_end().has('\r') {
+      fail Error { line_number: index + 1, message: "a line has to end with LF, and not just CR" }
+    }
+
+    words = content.words().list()
     if words.is_empty() { continue }
     read(words) catch mistake {
       fail Error { line_number: index + 1, message: mistake.message }

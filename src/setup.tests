@@ -33,6 +33,12 @@ test "the target lists for one instruction add up" {
   expect setup.hints.targets.get(4) == [0, 16, 12] and setup.hints.targets.size == 3
 }
 
+test "a line that ends with just a carriage return isn't lost in the comment above it" {
+  expect mistake_in("task 0x0 #{each("", " main")}\rinterrupt 0x4 1{each("", "\r", "\n")}")
+    == "1: a line has to end with LF, and not just CR"
+  expect mistake_in("task 0x0 # main{each("\r", "\r\n", "\r\r\n")}") == "none"
+}
+
 test mistake_in {
   "task 0x0\nlimit 0x0 1\nlimit 0x4 4294967295" => "none"
   "limit 0x0"                              => "1: expected `limit FUNCTION COUNT`"
