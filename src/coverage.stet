@@ -32,6 +32,7 @@ pub spec fn is_covered(found: Findings) -> Bool {
 
 pub fn Findings.cover_every_path(self) -> Bool {
   claim if result { is_covered(self) }
+  claim never panics
 
   all_pass(@functions.size, id => @covers_entry(id))
     and all_pass(@trail.first_visits.size, word => {

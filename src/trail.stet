@@ -18,6 +18,10 @@ pub data Trail {
   returns: List<Bool> = [],
 }
 
+pub spec fn visit_count(trail: Trail) -> Int {
+  trail.first_visits.count(visit => visit.depth > 0) + trail.later_visits.size
+}
+
 pub fn Trail.visit(self, function: u32, address: Address) -> Visit? {
   first = try @first_visits.get(address / word_size)
   if first.depth == 0 { return none }
@@ -26,6 +30,9 @@ pub fn Trail.visit(self, function: u32, address: Address) -> Visit? {
 
 // Records a visit, unless the function has been here already. Then it returns that earlier one.
 pub fn Trail.record(edit self, address: Address, visit: Visit) -> Visit? {
+  proved require visit.depth > 0
+  claim visit_count(self) == visit_count(old self) + if result is none { 1 } else { 0 }
+
   edit first = @first_visits[address / word_size]
   if first.depth == 0 {
     first = visit

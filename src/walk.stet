@@ -6,7 +6,7 @@
 // side, from a list of work, and nothing here is recursive.
 import ./isa { Address, Image, Target, return_address_size, word_size }
 import ./program { Call, Function, FunctionId, Hints, Problem, ProblemKind, Program }
-import ./trail { Trail, Visit, unvisited }
+import ./trail { Trail, Visit, unvisited, visit_count }
 
 // A place in a function, and the size of its frame on getting there.
 data Position { function: FunctionId, address: Address, depth: Size }
@@ -28,10 +28,42 @@ type Walk {
   // Many paths can run into the same problem, but it's only listed once.
   reported: Set<(FunctionId, Problem)> = Set(),
 }
+  // These are why no image can make a walk panic.
+  claim @returns.size == @functions.size and @ids.size == @functions.size
+  claim every _, id in @ids { id < @functions.size }
+  claim @trail.first_visits.size == @image.bytes.size / word_size
+  claim every work in @work { is_sound(@image, @functions.size, visit_count(@trail), work) }
+  claim every state in @returns {
+    if state is :not_seen(waiting) {
+      every work in waiting { is_sound(@image, @functions.size, visit_count(@trail), work) }
+    }
+  }
+
+  claim every method {
+    @functions.size >= old @functions.size
+      and visit_count(@trail) >= visit_count(old @trail)
+      and @image == old @image
+  }
+
+// The work is for a real function and word. A frame only grows at a first visit, so it can't
+// overflow.
+spec fn is_sound(image: Image, function_count: Int, visits: Int, work: Work) -> Bool {
+  match work {
+    :follow(it) | :resume_after(it) => it.function < function_count
+      and image.has_word(it.address)
+      and return_address_size <= it.depth <= return_address_size + 0xffff * visits
+    :mark_returning(function) => function < function_count
+  }
+}
+
+spec fn can_do(walk: Walk, work: Work) -> Bool {
+  is_sound(walk.image, walk.functions.size, visit_count(walk.trail), work)
+}
 
 // Returns the functions that can be reached from the entries.
 pub fn find_functions(image: Image, entries: [Address], hints: Hints = Hints {}) -> Program {
   require entries.all(entry => image.has_word(entry))
+  claim never panics except [too_many_calls]
 
   first_visits = List.filled(image.bytes.size / word_size, unvisited)
   var walk = Walk { image, hints, trail: Trail { first_visits } }
@@ -50,6 +82,9 @@ pub fn find_functions(image: Image, entries: [Address], hints: Hints = Hints {})
 
 // Returns the function that starts here, and plans to walk it if it's new.
 fn Walk.function_at(edit self, entry: Address) -> FunctionId {
+  proved require @image.has_word(entry)
+  claim result < @functions.size
+
   id = @ids.get_or_insert(entry, @functions.size)
   if id == @functions.size {
     limit = @hints.limits.get(entry)
@@ -63,8 +98,12 @@ fn Walk.function_at(edit self, entry: Address) -> FunctionId {
 
 // Follows straight-line code until it ends, or joins a path that has been followed.
 fn Walk.follow(edit self, start: Position) {
+  proved require can_do(self, :follow(start))
+
   var here = start
   while @is_first_visit(here) {
+    invariant can_do(self, :follow(here))
+
     instruction = @image.fetch(here.address) else return @report(here, :illegal)
     match instruction {
       :work => {}
@@ -95,9 +134,12 @@ fn Walk.follow(edit self, start: Position) {
 
 // Records a visit. If it's not the first, it has to find the stack as the first one did.
 fn Walk.is_first_visit(edit self, here: Position) -> Bool {
+  proved require can_do(self, :follow(here))
+  claim if result { visit_count(@trail) > visit_count(old @trail) }
+
   visit = Visit {
     function: u32(here.function),
-    calls_before: u32(@functions[here.function].calls.size),
+    calls_before: u32.of(@functions[here.function].calls.size) else too_many_calls(),
     depth: here.depth,
   }
 
@@ -106,7 +148,12 @@ fn Walk.is_first_visit(edit self, here: Position) -> Bool {
   false
 }
 
+// That many would take 96 GiB.
+fn too_many_calls() -> never { panic("a function has 2^32 calls") }
+
 fn Walk.jump(edit self, here: Position, target: Target) {
+  proved require can_do(self, :follow(here))
+
   match target {
     :direct(address) => @jump_to(here, address)
     :indirect => for address in @listed_targets(here) { @jump_to(here, address) }
@@ -114,15 +161,21 @@ fn Walk.jump(edit self, here: Position, target: Target) {
 }
 
 fn Walk.jump_to(edit self, here: Position, address: Address) {
+  proved require can_do(self, :follow(here))
+
   if @can_reach(here, address) { @work.push(:follow(Position { ..here, address })) }
 }
 
 fn Walk.tail_call(edit self, here: Position, target: Target) {
+  proved require can_do(self, :follow(here))
+
   if @has_empty_frame(here) { @call(here, target, 0, :mark_returning(here.function)) }
 }
 
 // Records a call of either kind, and the work to do if it returns.
 fn Walk.call(edit self, here: Position, target: Target, held: Size, on_return: Work) {
+  proved require can_do(self, :follow(here)), can_do(self, on_return)
+
   if target is :direct(entry) { return @enter(here, entry, held, on_return) }
 
   entries = @listed_targets(here)
@@ -133,6 +186,8 @@ fn Walk.call(edit self, here: Position, target: Target, held: Size, on_return: W
 }
 
 fn Walk.enter(edit self, here: Position, entry: Address, held: Size, on_return: Work) {
+  proved require can_do(self, :follow(here)), can_do(self, on_return)
+
   if not @can_reach(here, entry) { return }
   callee = @function_at(entry)
   @functions[here.function].calls.push(Call { site: here.address, callee, held })
