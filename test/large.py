@@ -61,6 +61,19 @@ words = [op(CALL, 4 * (count + 1 + i)) for i in range(count)] + [op(HALT)] + [op
 words += [op(RESERVE, 9)] + [op(WORK)] * length + [op(RELEASE, 9), op(RET)]
 expect_bound("shared code", words, "task 0x0", 17)
 
+# Every priority is used, by a light handler and a heavy one.
+words = [op(HALT)] + [word for size in range(510) for word in (op(RESERVE, size), op(RELEASE, size), op(RET))]
+handlers = "".join(f"interrupt {4 + 12 * size:#x} {size % 255 + 1}\n" for size in range(510))
+expect_bound("every priority", words, "task 0x0\n" + handlers, 4 + sum(24 + size for size in range(255, 510)))
+
+# Many tasks call one long function. Walking it for each of them would take hours.
+count, length = 100_000, 3_000_000
+words = [op(CALL, 8 * count), op(RET)] * count + [op(WORK)] * length + [op(RET)]
+result = run(words, "".join(f"task {8 * i:#x}\n" for i in range(count)))
+titles = [line for line in result.stdout.splitlines() if line.startswith(b"task")]
+assert result.returncode == 0, ("many tasks", result.returncode, result.stderr)
+assert titles == [b"task 0x%06x: 8 bytes" % (8 * i) for i in range(count)], "many tasks"
+
 result = run([op(WORK)] * WORDS, "task 0x0")
 assert result.returncode == 1 and b"0xfffffc in 0x000000: it goes on at" in result.stdout, result
 
