@@ -58,19 +58,10 @@ pub spec fn bound_at(checked: CheckedBounds, entry: Address) -> ByteCount? {
   if own.is_known and checked.bounds.functions.get(id)?.entry == entry { own.bound } else { none }
 }
 
+// The type's claim, for one run.
 pub proof fn run_fits(checked: CheckedBounds, entry: Address, choices: [Size]) {
   claim if bound_at(checked, entry) is some(bytes) {
     machine.fits(checked.hints, machine.run(checked.image, checked.hints, entry, choices), bytes)
-  }
-
-  if bound_at(checked, entry) is some(bytes) {
-    prove machine.is_bound(checked.image, checked.hints, entry, bytes)
-    history = machine.History { choices }
-    prove machine.fits(
-      checked.hints,
-      machine.run(checked.image, checked.hints, entry, history.choices),
-      bytes,
-    )
   }
 }
 

@@ -2,6 +2,7 @@
 //
 // It looks at each visited instruction by itself, and asks whether all that can come next was
 // visited too. It trusts nothing about how the walk went, so the walk can be changed freely.
+// safety.stet proves that this is enough.
 part safety
 
 import parallel
@@ -20,6 +21,7 @@ pub data Findings {
   trail: read Trail,
 }
 
+// Every function's entry passes, and so does every visit that can be looked up.
 pub spec fn is_covered(found: Findings) -> Bool {
   (every id in 0..found.functions.size { found.covers_entry(id) }) and every id: u32 {
     every address: Address {

@@ -26,6 +26,7 @@ spec fn handler_of(checked: CheckedBounds, source: Interrupt) -> Handler {
   }
 }
 
+// Restates what `worst_pileup` claims of handlers in terms of the task file's interrupts.
 proof fn chosen_are_heaviest(
   checked: CheckedBounds,
   sources: [Interrupt],
@@ -79,24 +80,5 @@ proof fn sum_is_enough(
     nesting = Nesting { stack: moment.handlers.map(it => it.source) }
     prove weight(checked, nesting.stack) <= pileup
     run_fits(checked, task, moment.choices)
-    prove every it in moment.handlers { sources.has(it.source) }
-    handlers_fit(checked, moment.handlers)
-  }
-}
-
-proof fn handlers_fit(checked: CheckedBounds, handlers: [machine.InProgress]) {
-  require every it in handlers { bound_at(checked, it.source.handler) is not none }
-
-  spec states =
-    handlers.map(it => machine.run(checked.image, checked.hints, it.source.handler, it.choices))
-  claim every state in states { state.status is not :gone_wrong }
-  claim if every state in states { machine.is_within_limits(checked.hints, state) } {
-    states.sum(state => 20 + machine.bytes_used(state))
-      <= weight(checked, handlers.map(it => it.source))
-  }
-
-  if handlers.last() is some(top) {
-    run_fits(checked, top.source.handler, top.choices)
-    handlers_fit(checked, handlers[..handlers.size - 1])
   }
 }

@@ -23,6 +23,7 @@ pub proof fn bound_holds(found: Findings, figures: [Figures], id: FunctionId) {
   }
 }
 
+// One run's frames are turned into links, for the certificate's own proof.
 proof fn no_run_exceeds_its_bound(
   found: Findings,
   figures: [Figures],
@@ -40,14 +41,11 @@ proof fn no_run_exceeds_its_bound(
 
   start = found.functions[id].entry
   is_known = figures.map(own => own.is_known)
-  prove is_closed(found.functions, is_known)
   run_stays_on_trail(found, is_known, start, choices)
   links = machine.call_chain(state).map(it => link_of(found, it))
   top = link_of(found, state.current)
-  prove certificate.is_chain(found.functions, [top])
   callers_extend_chain(found, is_known, start, state.callers, state.current.entry, [top])
-  prove links == state.callers.map(it => link_of(found, it)) + [top]
-  callers_are_bounded(found, is_known, start, state.callers, state.current.entry)
+  callers_are_known(found, is_known, start, state.callers, state.current.entry)
   links_match(found, is_known, machine.call_chain(state))
   if machine.is_within_limits(found.hints, state) {
     links_obey_limits(found, machine.call_chain(state), links)
@@ -80,7 +78,7 @@ spec fn starts_known(found: Findings, is_known: [Bool], entry: Int) -> Bool {
 }
 
 spec fn was_visited(found: Findings, id: FunctionId, pc: Int, frame: Int) -> Bool {
-  0 <= pc <= isa.max_image_size and 0 <= frame <= 1 << 56 and found.reaches(id, pc, frame)
+  0 <= pc <= isa.max_image_size and Size.of(frame) is not none and found.reaches(id, pc, frame)
 }
 
 // The call is one that was found, and if the callee can return, the walk went on from there.
@@ -112,6 +110,7 @@ spec fn lead_to(
     and lead_to(found, is_known, start, callers[..callers.size - 1], caller.entry)
 }
 
+// What holds after every step of a run.
 spec fn is_on_trail(found: Findings, is_known: [Bool], start: Int, state: State) -> Bool {
   current = state.current
   id = id_at(found, current.entry)
@@ -175,6 +174,7 @@ spec fn link_of(found: Findings, activation: Activation) -> Link {
   Link { function: id_at(found, activation.entry), size: Size.of(activation.frame) else 0 }
 }
 
+// A chain is defined from its outermost link, so this puts the callers on from the innermost.
 proof fn callers_extend_chain(
   found: Findings,
   is_known: [Bool],
@@ -192,14 +192,11 @@ proof fn callers_extend_chain(
   if callers.last() is some(caller) {
     outer = callers[..callers.size - 1]
     longer = [link_of(found, caller)] + rest
-    prove longer[1..] == rest
-    prove certificate.is_chain(found.functions, longer)
     callers_extend_chain(found, is_known, start, outer, caller.entry, longer)
-    prove links == outer.map(it => link_of(found, it)) + longer
   }
 }
 
-proof fn callers_are_bounded(
+proof fn callers_are_known(
   found: Findings,
   is_known: [Bool],
   start: Int,
@@ -208,17 +205,18 @@ proof fn callers_are_bounded(
 ) {
   require lead_to(found, is_known, start, callers, entry)
   claim every caller in callers {
-    starts_known(found, is_known, caller.entry) and 0 <= caller.frame <= 1 << 56
+    starts_known(found, is_known, caller.entry) and Size.of(caller.frame) is not none
   }
 
   if callers.last() is some(caller) {
-    callers_are_bounded(found, is_known, start, callers[..callers.size - 1], caller.entry)
+    callers_are_known(found, is_known, start, callers[..callers.size - 1], caller.entry)
   }
 }
 
+// The links weigh what the frames do, and name no function more often.
 proof fn links_match(found: Findings, is_known: [Bool], chain: [Activation]) {
   require every it in chain {
-    starts_known(found, is_known, it.entry) and 0 <= it.frame <= 1 << 56
+    starts_known(found, is_known, it.entry) and Size.of(it.frame) is not none
   }
 
   spec links = chain.map(it => link_of(found, it))
@@ -240,15 +238,4 @@ proof fn links_obey_limits(found: Findings, chain: [Activation], links: [Link]) 
   }
 
   claim certificate.obeys_limits(found.functions, links)
-
-  prove every id in 0..found.functions.size {
-    if found.functions[id].limit is some(limit) {
-      links.count(link => link.function == id) <= limit
-    }
-  } by {
-    prove found.covers_entry(id)
-    entry = found.functions[id].entry
-    prove found.hints.limits.get(entry) == found.functions[id].limit
-    prove chain.count(it => it.entry == entry) <= found.hints.limits[entry]
-  }
 }
