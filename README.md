@@ -76,23 +76,50 @@ assumed not to overwrite code or return addresses.
 
 ## What's proved, checked and tested
 
-**Proved**
-- Given the frames and calls that were found in the code, no call chain within the limits uses more
-  than the bound of its first function, or runs into a problem. The solver's figures are checked on
-  every run, and the proof is that any figures which pass are safe. Finding the frames and calls is
-  only tested.
-- Given each handler's bound, no nesting of handlers uses more than the pileup that's chosen, and that
-  pileup can itself happen. Adding it to the task is only tested.
-- A chain's total is the sum of its frames. That a function's frames come to its bound is checked on
-  every run, and printing them is only tested.
-- No image can make the instruction decoder panic.
+The proofs start from the image's bytes, and from the tasks, handlers, targets and limits as they were
+read. They're about src/machine.stet, which says in full how the processor runs and what it means for
+a stack to be enough.
+
+**Proved, by way of checks on every run**
+
+The walk that finds the frames and calls isn't proved right, and nor is the solver that adds them up.
+Their results are checked on every run, and the proof is that whatever passes is safe. If a check
+failed, the command would stop with a panic and print no number for that task. That they always pass
+is only tested.
+- A task's number is enough for it on every path that keeps to the limits and target lists, with any
+  nesting of handlers on top, each at any point of its own code. The model takes it as given that a
+  handler which has returned leaves the stack as it found it.
+- If a task gets a number, neither it nor a handler can reach a word that isn't an instruction, a bad
+  destination, a `setsp`, an indirect call or jump with no target list, or a `ret`, `tail` or pop that
+  mistreats the return address.
+- A task's number is exactly its own bound plus the heaviest nesting of handlers, each with its bound
+  and 20 bytes, and no two of the same priority. It's unknown exactly when the task or a handler is.
+  That a function's own bound is no higher than it has to be is only tested, and so is when a
+  function is unknown for other reasons than those above, such as a cycle of tail calls.
+- The frames of a task's chain add up to its number, and the first line of its report gives that
+  number under its name. The text of the other lines, and writing it all out, are only tested.
+
+The walk's check also refuses a function that's listed twice.
+
+**Proved outright**
+- The decoder reads every word as the table above says.
+- Reading the task file's text always ends, and never panics. That it reads the right things is only
+  tested.
+- No image makes the decoder, the walk or the walk's check panic, unless one function has 2^32 calls.
+  That the walk is only given entries inside the image is only tested, and so is that the solver and
+  the report don't panic. No proof covers running out of memory.
 
 **Tested**
-- An emulator runs random programs down every path, with interrupts. It never goes over a printed
-  bound. It meets the bound exactly if there are no limits, or if there's one and every call can be
-  skipped. A well-formed program is unknown exactly when it can reach a cycle with no limit.
-- Each reason for an unknown answer, each mistake in a task file, and that a function with 2^80 paths
-  to it is analyzed once.
-- Full images of 16 MiB. One with 130,000 functions took 0.2 s and 130 MB, and the worst of
-  test/large.py, a cycle through two million functions, took 2 s and 1.2 GB. Time and memory grow with
-  the total size of the functions, so code that many of them jump into is paid for in each.
+- The command runs on random programs with up to three tasks and any priorities, and an emulator runs
+  them down every path, with interrupts. It never goes over a printed bound. It meets the bound
+  exactly if there are no limits, or if no recursion has more than one and every call can be skipped.
+  A well-formed program is unknown exactly when it can reach a cycle with no limit.
+- The emulator confirms each printed frame's size, address and callee. Each frame follows from the one
+  above, unless a recursion has several limits.
+- src/machine.stet follows the emulator down random paths, without interrupts.
+- Images of raw bytes, and damaged images and task files, get answers or a reason.
+- Each reason for an unknown answer, each mistake in a task file, and that a function is analyzed once
+  though 2^80 paths or 100,000 tasks lead to it.
+- Full images of 16 MiB. On four cores, one with 130,000 functions took 0.2 s and 140 MB, and the
+  worst of test/large.py, a cycle through two million functions, took 2 s and 1.2 GB. Time and memory
+  grow with the total size of the functions, so code that many of them jump into is paid for in each.
