@@ -120,6 +120,7 @@ The walk's check also refuses a function that's listed twice.
 - Images of raw bytes, and damaged images and task files, get answers or a reason.
 - Each reason for an unknown answer, each mistake in a task file, and that a function is analyzed once
   though 2^80 paths or 100,000 tasks lead to it.
-- Full images of 16 MiB. On four cores, one with 130,000 functions took 0.2 s and 140 MB, and the
-  worst of test/large.py, a cycle through two million functions, took 2 s and 1.2 GB. Time and memory
-  grow with the total size of the functions, so code that many of them jump into is paid for in each.
+- Full images of 16 MiB. On four cores, one with 130,000 functions took 0.25 s and 150 MB, of which
+  the walk's check costs 0.07 s and 40 MB. The worst of test/large.py, a cycle through two million
+  functions, took 2 s and 1.2 GB. Time and memory grow with the total size of the functions, so code
+  that many of them jump into is paid for in each.
