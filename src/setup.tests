@@ -39,6 +39,16 @@ test "a line that ends with just a carriage return isn't lost in the comment abo
   expect mistake_in("task 0x0 # main{each("\r", "\r\n", "\r\r\n")}") == "none"
 }
 
+test "a handler isn't lost in a comment that ends with another kind of line break" {
+  expect mistake_in("task 0x0 # main\u{2028}interrupt 0x4 1")
+    == "1: a line has to end with LF, and not just U+2028"
+}
+
+test "a task isn't lost in the target list above it" {
+  expect mistake_in("function task 0x10\ntask task\ntargets 0x4 task\rtask 0xc")
+    == "3: a line has to end with LF, and not just CR"
+}
+
 test mistake_in {
   "task 0x0\nlimit 0x0 1\nlimit 0x4 4294967295" => "none"
   "limit 0x0"                              => "1: expected `limit FUNCTION COUNT`"
