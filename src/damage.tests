@@ -73,3 +73,25 @@ test "any bytes at all get answers or a reason" (image: List<u8>, tasks: List<u8
   task_file = concat([if has_task { "task 0x0\n" } else { "" }, tasks])
   expect_answers_or_reason(main.run_files(image, task_file), task_file)
 }
+
+// Every character after which Unicode requires a new line.
+const line_breaks = "\n\u{b}\u{c}\r\u{85}\u{2028}\u{2029}"
+
+test "however a line ends, the next one is read or the file is refused" (seed: u32) with scenarios {
+  var rng = random.new(seed)
+  firmware = random_code(edit rng).build()
+
+  // A function may be named like a kind of line, which lets one line pass for the rest of another.
+  var lines = (firmware.task_file + "function task 0x0\n").lines().map(line => "{line}")
+  rng.shuffle(edit lines)
+  expected = main.run_files(firmware.machine.memory, lines.join("\n"))
+  expect expected.exit_code < 2
+
+  at = rng.below(lines.size - 1)
+  if rng.below(2) == 0 { lines[at].add(" # note") }
+  for ending in line_breaks.chars {
+    text = "{lines[..at + 1].join("\n")}{ending}{lines[at + 1..].join("\n")}"
+    result = main.run_files(firmware.machine.memory, text)
+    if ending == '\n' or result.exit_code != 2 { expect result == expected }
+  }
+}
