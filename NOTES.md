@@ -27,7 +27,7 @@
 - A function starts wherever a task, a handler, a `call` or a `tail` goes. A `function` line only names it.
 - Tasks are reported in the order of their lines. Of equally heavy handlers, the first is shown.
 - A name is printable ASCII that doesn't start with a digit. If an address has several, the first is printed.
-- A line of the task file ends with LF or CR LF. A comment with more text after a lone CR is refused, since it could hide a line.
+- A line of the task file ends with LF or CR LF. Any other line break in it is refused, even in a comment, since it could hide a line. Those are a lone CR, a form feed, a vertical tab, U+0085, U+2028 and U+2029. A CR or a form feed at either end is just white space.
 - Several `targets` lines for one instruction add up. One for an instruction that isn't indirect is refused, and so is an empty one.
 - A limit is from 1 to 2^32 - 1. A second one for the same function is refused, and one on a function that isn't recursive changes nothing.
 - If the reader of the output goes away, the command ends quietly with 141.

@@ -36,19 +36,32 @@ pub fn parse(text: Str, image: Image) -> Setup {
 // Calls `read` with the words of each line that has any, apart from its comment.
 fn each_line(text: Str, read: fn([Str]) fails Mistake) {
   for index, line in text.lines() {
-    (content, comment) = line.cut('#')
-
     // An editor may show what follows as a line of its own, and losing a handler would be unsafe.
-    if (comment else "").trim_end().has('\r') {
-      fail Error { line_number: index + 1, message: "a line has to end with LF, and not just CR" }
+    for char in line.trim().chars {
+      name = line_break_name(char) else continue
+      fail Error {
+        line_number: index + 1,
+        message: "a line has to end with LF, and not just {name}",
+      }
     }
 
-    words = content.words().list()
+    words = line.cut('#').0.words().list()
     if words.is_empty() { continue }
     read(words) catch mistake {
       fail Error { line_number: index + 1, message: mistake.message }
     }
   }
+}
+
+// Unicode requires a new line after each of these, as it does after LF.
+table line_break_name(char: Char) -> Str? {
+  '\r'       => "CR"
+  '\u{b}'    => "a vertical tab"
+  '\u{c}'    => "a form feed"
+  '\u{85}'   => "U+0085"
+  '\u{2028}' => "U+2028"
+  '\u{2029}' => "U+2029"
+  else       => none
 }
 
 fn Reader.read_name(edit self, words: [Str]) {

@@ -50,6 +50,7 @@ test "a task isn't lost in the target list above it" {
 }
 
 test mistake_in {
+  "\u{c}\n\u{c}task 0x0 # é\u{c}\n\rtask 0x4" => "none"
   "task 0x0\nlimit 0x0 1\nlimit 0x4 4294967295" => "none"
   "limit 0x0"                              => "1: expected `limit FUNCTION COUNT`"
   "limit 0x0 0"                            => "1: a limit has to be from 1 to 4294967295"
