@@ -87,6 +87,20 @@ test "with several limits, each function appears as often as its own allows" {
   expect frame_sizes(even_and_odd, [("even", 2), ("odd", 3)]).sorted() == [10, 10, 20, 20, 20]
 }
 
+test "a call that several rounds share is listed once, with all of its repeats" {
+  source = """
+    a: call hub; ret
+    b: call hub; ret
+    hub: push 1; call pick; pop 1; ret
+    pick: branch out; call a; call b; out: ret
+    """
+  var chain = Chain()
+  bounds_of(source, [("a", 3), ("b", 4)]).add_frames(0, edit chain)
+
+  // Six rounds go through hub, and then the exit does.
+  expect chain.frames.filter(frame => frame.size == 8).map(frame => frame.times) == [6, 1]
+}
+
 test "every cycle needs a limit on it" {
   source = "f: branch a; call g; a: ret; g: branch b; call f; call g; b: ret"
   expect bounds_of(source, [("f", 3)]).of(0) is none
