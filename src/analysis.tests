@@ -5,8 +5,8 @@ import ./audit { expect_real_chain, meets_several_limits_at_once }
 import ./main
 import ./printout { read_answers }
 import ./samples {
-  Firmware, Sample, random_bytes, random_code, random_functions, random_priorities,
-  random_recursions, random_tasks,
+  Firmware, Sample, random_bytes, random_code, random_functions, random_large_recursion,
+  random_priorities, random_recursions, random_tasks,
 }
 
 const programs_per_seed = 10
@@ -82,6 +82,23 @@ test "recursions that each have one limit get the emulator's answer, however the
   for answer in bounds_and_truths(random_recursions(edit rng).build()) {
     (bound, truth) = answer else panic("every cycle has a limit")
     expect bound == truth
+  }
+}
+
+// Those are on the way into its recursion, in the rounds, and on the way out.
+test "a function has at most three frames in a printed chain, whatever the limits" (seed: u32)
+    with scenarios {
+  var rng = random.new(seed)
+  firmware = random_large_recursion(edit rng).build()
+  result = main.run_files(firmware.machine.memory, firmware.task_file)
+  for answer in read_answers(firmware, result) {
+    :bounded(_, lines) = answer else panic("every cycle has a limit")
+    for function, own in lines.group_by(line => line.function) {
+      expect own.size <= 3
+      if firmware.machine.limits.get(function) is some(limit) {
+        expect own.sum(line => line.times) <= limit
+      }
+    }
   }
 }
 

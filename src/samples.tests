@@ -103,6 +103,22 @@ pub fn random_recursions(edit rng: Rng) -> Sample {
   sample
 }
 
+// One recursion of up to 40 functions, with any limits. It's too large for the emulator.
+pub fn random_large_recursion(edit rng: Rng) -> Sample {
+  count = 2 + rng.below(39)
+  limited = List.filled_by(count, f => f).filter(f => f == 0 or rng.below(2) == 0)
+  var sample = Sample { tasks: random_tasks(edit rng, count).map(f => "f{f}") }
+  for f in 0..count {
+    // Only a function with a limit is called from further on, so every cycle has one.
+    callees = List.filled_by(count, it => it).filter(it => it > f or limited.has(it))
+    others = List.filled_by(rng.below(3), _ => callees[rng.below(callees.size)])
+    sample.add_function(edit rng, f, ([(f + 1) % count] + others).map(it => List.filled(1, it)))
+  }
+
+  sample.limits = limited.map(f => ("f{f}", 1 + rng.below([3, 0xffff_ffff][rng.below(2)])))
+  sample
+}
+
 // `calls` has the targets of each of its calls.
 fn Sample.add_function(edit self, edit rng: Rng, f: Int, calls: [List<Int>]) {
   registers = rng.below(4)
