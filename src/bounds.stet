@@ -19,7 +19,7 @@ data Route { bytes: ByteCount = 0, call: Call? = none }
 
 // The most that a group with limits can use, from the first limited function in a chain onward.
 // `last` is the one that takes the exit.
-data Recursion { bytes: ByteCount, last: FunctionId }
+data Recursion { bytes: ByteCount, last: FunctionId, rounds: List<Frame> }
 
 pub type Bounds {
   pub readonly functions: List<Function>,
@@ -124,7 +124,34 @@ fn Bounds.add_up_rounds(edit self, members: [u32]) {
   last = limited.max_by(id => @exits[id].bytes - @rounds[id].bytes) else return
   var bytes = @exits[last].bytes
   for id in limited { bytes += @round_count(id, last) * @rounds[id].bytes }
-  @recursions[@group_of(last)] = Recursion { bytes, last }
+  @recursions[@group_of(last)] = Recursion { bytes, last, rounds: @round_frames(members, last) }
+}
+
+// The frames of a group's rounds. Each function has one, however many rounds go through it.
+fn Bounds.round_frames(self, members: [u32], last: FunctionId) -> List<Frame> {
+  // In reverse, a function comes after all those whose rounds go on through it.
+  var counts = Map<FunctionId, Size>()
+  for id in reverse members {
+    times = @round_count(id, last) + (counts.get(id) else 0)
+    if times == 0 { continue }
+    counts[id] = times
+    call = @rounds[id].call else continue
+    if @functions[call.callee].limit is none { counts.get_or_insert(call.callee, 0) += times }
+  }
+
+  // Callers tend to be printed first: this is the order of a depth-first search, and from each
+  // function with a limit, the calls are followed until they meet a frame that's listed already.
+  var frames = List<Frame>()
+  for start in reverse @groups.members(@group_of(last)) {
+    if @functions[start].limit is none { continue }
+    var id: FunctionId = start
+    while counts.swap_remove(id) is some(times) and @rounds[id].call is some(call) {
+      frames.push(Frame { size: call.held, times, use: :calling(id, call) })
+      id = call.callee
+    }
+  }
+
+  frames
 }
 
 // How many rounds start from a function, in a group whose exit is from `last`.
@@ -183,28 +210,18 @@ pub fn Bounds.add_frames(self, start: FunctionId, edit chain: Chain) {
 // Adds the lead-in and the rounds of a chain that enters a group here, if going straight to an exit
 // would be lighter. Returns the function whose exit comes next.
 fn Bounds.add_recursion(self, entered: FunctionId, edit chain: Chain) -> FunctionId {
-  group = @group_of(entered)
-  recursion = @recursions.get(group) else return entered
+  recursion = @recursions.get(@group_of(entered)) else return entered
   if @known_bound(entered) == @exits[entered].bytes { return entered }
 
-  if @functions[entered].limit is none { @add_round(entered, 1, edit chain) }
-
-  // This is the order of a depth-first search, so callers tend to be printed first.
-  for id in reverse @groups.members(group) {
-    times = @round_count(id, recursion.last)
-    if times > 0 { @add_round(id, times, edit chain) }
-  }
-
-  recursion.last
-}
-
-fn Bounds.add_round(self, start: FunctionId, times: Size, edit chain: Chain) {
-  var id = start
-  while @rounds[id].call is some(call) {
-    chain.push(Frame { size: call.held, times, use: :calling(id, call) })
-    if @functions[call.callee].limit is not none { return }
+  var id = entered
+  while @functions[id].limit is none {
+    call = @rounds[id].call else panic("a recursion's functions all lead to one with a limit")
+    chain.push(Frame { size: call.held, use: :calling(id, call) })
     id = call.callee
   }
+
+  for frame in recursion.rounds { chain.push(frame) }
+  recursion.last
 }
 
 // The shortest series of calls from a function with no bound to one that has a problem itself.

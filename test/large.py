@@ -54,6 +54,14 @@ heavy_recursion = [op(RESERVE, 0xFFFF)] * count + [op(CALL, 0)]
 bound = (4 + 0xFFFF * count) * MAX_LIMIT
 expect_bound("huge bound", heavy_recursion, f"task 0x0\nlimit 0x0 {MAX_LIMIT}", bound)
 
+# Many functions with limits share one long round, which has to be printed once and not for each.
+count = 100_000
+pick = 16 * count
+words = [op(CALL, 8 * count), op(RET)] * count + nested_calls(2 * count)[2 * count:]
+words += [op(BRANCH, pick + 4 * (count + 1))] + [op(CALL, 8 * i) for i in range(count)] + [op(RET)]
+limits = "".join(f"limit {8 * i:#x} {MAX_LIMIT}\n" for i in range(count))
+expect_bound("shared round", words, "task 0x0\n" + limits, 4 * (count + 2) * count * MAX_LIMIT)
+
 # The task calls many functions, which all jump into one long stretch of code.
 count, length = 2_000, 5_000
 shared = 4 * (2 * count + 1)
