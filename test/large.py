@@ -82,6 +82,19 @@ titles = [line for line in result.stdout.splitlines() if line.startswith(b"task"
 assert result.returncode == 0, ("many tasks", result.returncode, result.stderr)
 assert titles == [b"task 0x%06x: 8 bytes" % (8 * i) for i in range(count)], "many tasks"
 
+# Many tasks call a function with many callees, of which the last is damaged. Searching those for
+# each task would take hours.
+count, width = 100_000, 1_000_000
+hub = 8 * count
+damaged = hub + 4 * (2 * width)
+words = [op(CALL, hub), op(RET)] * count + [op(CALL, hub + 4 * (width + 1 + i)) for i in range(width)]
+words += [op(RET)] * width + [0]
+result = run(words, "".join(f"task {8 * i:#x}\n" for i in range(count)))
+titles = [line for line in result.stdout.splitlines() if line.startswith(b"task")]
+title = b"task 0x%06x: unknown, because of 0x%06x > 0x%06x > 0x%06x"
+assert result.returncode == 1, ("many unknown tasks", result.returncode, result.stderr)
+assert titles == [title % (8 * i, 8 * i, hub, damaged) for i in range(count)], "many unknown tasks"
+
 result = run([op(WORK)] * WORDS, "task 0x0")
 assert result.returncode == 1 and b"0xfffffc in 0x000000: it goes on at" in result.stdout, result
 
