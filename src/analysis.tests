@@ -1,4 +1,5 @@
 // Compares the command's answers with an emulator's, on random programs.
+import graph
 import random
 import server/scenarios
 import ./audit { expect_real_chain, meets_several_limits_at_once }
@@ -60,6 +61,31 @@ test "well-formed programs get the emulator's answer, or more if limits share a 
       is_exact = not entries.any(entry => meets_several_limits_at_once(firmware.machine, entry))
       expect if is_exact { bound == truth } else { bound >= truth }
     }
+  }
+}
+
+test "an unknown answer names a shortest series of calls to a problem" (seed: u32) with scenarios {
+  var rng = random.new(seed)
+  count = 1 + rng.below(12)
+  (functions, callees) = random_functions(edit rng, count)
+  firmware = Sample { ..functions, tasks: List.filled_by(count, f => "f{f}") }.build()
+  result = main.run_files(firmware.machine.memory, firmware.task_file)
+
+  // There are no limits, so a function has a problem if it's on a cycle.
+  calls = graph.Graph.of_lists(callees)
+  has_problem = calls.cycles().map(cycle => cycle is not none)
+  for task, answer in read_answers(firmware, result) {
+    shortest = if has_problem[task] {
+      1
+    } else {
+      calls.shortest_path(task, f => has_problem[f])?.size
+    }
+
+    expect (answer is :unknown(_)) == (shortest is not none)
+    :unknown(entries) = answer else continue
+    path = entries.map(entry => firmware.tasks.find(entry) else panic("each function is a task"))
+    expect path.size == shortest and path[0] == task and has_problem[path[path.size - 1]]
+    for i in 1..path.size { expect callees[path[i - 1]].has(path[i]) }
   }
 }
 
