@@ -22,11 +22,15 @@ data Route { bytes: ByteCount = 0, call: Call? = none }
 // `last` is the one that takes the exit.
 data Recursion { bytes: ByteCount, last: FunctionId, rounds: List<Frame> }
 
+// Why a function has no bound: it has a problem itself, or this callee is the nearest to one.
+type Cause = own_problem | callee(FunctionId)
+
 pub type Bounds {
   pub readonly functions: List<Function>,
-  calls: graph.Graph,
   groups: graph.Components,
-  is_unknown: List<Bool>,
+
+  // Only the functions that have no bound are here.
+  causes: Map<FunctionId, Cause>,
 
   // For each function, the route up to the next limited function of its group.
   rounds: List<Route>,
@@ -67,14 +71,14 @@ fn propose(take functions: List<Function>) -> Bounds {
 
   cycles = uncounted_calls.strongly_connected_components()
   report_recursion(edit functions, cycles)
-  is_unknown = calls.ancestors(functions.map(function => not function.problems.is_empty()))
+  causes = find_causes(functions, calls)
 
   // The sort is stable, so inside a group, a function still comes after its uncounted callees.
-  var order = cycles.order.filter(id => not is_unknown[id])
+  var order = cycles.order.filter(id => not causes.has(id))
   order.sort_by_int(id => groups.labels[id])
 
   routes = List.filled(functions.size, Route {})
-  var bounds = Bounds { functions, calls, groups, is_unknown, rounds: routes, exits: routes }
+  var bounds = Bounds { functions, groups, causes, rounds: routes, exits: routes }
   for members in order.chunks_by(id => bounds.group_of(id)) {
     for id in members { bounds.find_routes(id) }
     bounds.add_up_rounds(members)
@@ -93,6 +97,27 @@ fn report_recursion(edit functions: [Function], cycles: graph.Components) {
       function.problems.push(Problem { site: call.site, kind: :no_limit })
     }
   }
+}
+
+// Searches back from all the problems at once, so a function comes after its nearest callees.
+fn find_causes(functions: [Function], calls: graph.Graph) -> Map<FunctionId, Cause> {
+  troubled =
+    List.filled_by(functions.size, id => id).filter(id => not functions[id].problems.is_empty())
+  var causes = Map<FunctionId, Cause>(), distances = List.filled(functions.size, Int.max_value())
+
+  // allow(slow-guard): it's checked once, for the whole program.
+  for id in calls.reversed().reachable(troubled) {
+    if not functions[id].problems.is_empty() {
+      (causes[id], distances[id]) = (:own_problem, 0)
+      continue
+    }
+
+    nearest = calls.successors(id).min_by(callee => distances[callee])
+      else panic("the search came from a callee")
+    (causes[id], distances[id]) = (:callee(nearest), distances[nearest] + 1)
+  }
+
+  causes
 }
 
 fn Bounds.find_routes(edit self, id: FunctionId) {
@@ -171,7 +196,7 @@ fn Bounds.figures_of(self, id: FunctionId) -> Figures {
   }
 
   Figures {
-    is_known: not @is_unknown[id],
+    is_known: not @causes.has(id),
     group: @group_of(id),
     bound: @known_bound(id),
     price: if is_limited { @rounds[id].bytes } else { 0 },
@@ -239,7 +264,11 @@ pub fn Bounds.path_to_problem(self, start: FunctionId) -> List<FunctionId> {
   require @of(start) is none
   claim if succeeds { cost.steps() <= 20 * result.size }
 
-  if not @functions[start].problems.is_empty() { return [start] }
-  path = @calls.shortest_path(start, id => not @functions[id].problems.is_empty())
-  (path else panic("an unknown function leads to a problem")).map(id => FunctionId(id))
+  var path: List<FunctionId> = [start], id = start
+  while @causes[id] is :callee(next) {
+    path.push(next)
+    id = next
+  }
+
+  path
 }
