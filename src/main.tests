@@ -134,6 +134,19 @@ test "a recursion's frames are printed once, with how often they repeat" with sc
     """)
 }
 
+test "frames that may not be one call chain aren't passed off as one" with scenarios {
+  source = """
+    even: reserve 6; branch a; call odd; a: release 6; ret
+    odd: reserve 16; branch b; call even; b: release 16; ret
+    """
+  expect run(source, "task even\nlimit even 1\nlimit odd 5") == printed(0, """
+    task even: 110 bytes
+           0  even enters a recursion with several limits, whose frames may not form one chain
+         100  odd calls even at 0x00001c (5 x 20)
+          10  even is deepest at 0x000000
+    """)
+}
+
 test "a mistake in the task file is reported with its line" with scenarios {
   expect run("main: halt", "\ntask mian") == refused("tasks:2: no function is named mian")
 }
