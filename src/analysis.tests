@@ -2,7 +2,7 @@
 import graph
 import random
 import server/scenarios
-import ./audit { expect_real_chain, meets_several_limits_at_once }
+import ./audit { expect_real_chain }
 import ./main
 import ./printout { read_answers }
 import ./samples {
@@ -12,15 +12,19 @@ import ./samples {
 
 const programs_per_seed = 10
 
-// Returns each task's printed bound and the most stack that the emulator uses, or none if it's
-// unknown. It also checks each printed chain against the image.
-fn bounds_and_truths(firmware: Firmware) -> List<(Int, Int)?> {
+// A task's printed bound, the most stack that the emulator uses, and whether the chain warns that
+// it may not be a real one.
+data Outcome { bound: Int, truth: Int, has_warning: Bool }
+
+// Returns none for a task that's unknown. It also checks each printed chain against the image.
+fn bounds_and_truths(firmware: Firmware) -> List<Outcome?> {
   result = main.run_files(firmware.machine.memory, firmware.task_file)
   answers = read_answers(firmware, result)
   List.filled_by(answers.size, i => {
     :bounded(bound, lines) = answers[i] else return none
     expect_real_chain(firmware.machine, firmware.tasks[i], lines)
-    (bound, firmware.machine.most_stack_used(firmware.tasks[i]))
+    truth = firmware.machine.most_stack_used(firmware.tasks[i])
+    Outcome { bound, truth, has_warning: lines.any(line => line.action is :warns_of_limits) }
   })
 }
 
@@ -32,7 +36,7 @@ fn has_unlimited_cycle(callees: [List<Int>], limited: [Int], path: [Int]) -> Boo
   })
 }
 
-test "well-formed programs get the emulator's answer, or more if limits share a cycle" (seed: u32)
+test "well-formed programs get the emulator's answer, or more with a warning" (seed: u32)
     with scenarios {
   var rng = random.new(seed)
   for _ in 0..programs_per_seed {
@@ -56,10 +60,8 @@ test "well-formed programs get the emulator's answer, or more if limits share a 
     for i, answer in bounds_and_truths(firmware) {
       expect (answer is none)
         == (handlers + [tasks[i]]).any(f => has_unlimited_cycle(callees, limited, [f]))
-      (bound, truth) = answer else continue
-      entries = [firmware.tasks[i]] + firmware.machine.handlers.map(it => it.0)
-      is_exact = not entries.any(entry => meets_several_limits_at_once(firmware.machine, entry))
-      expect if is_exact { bound == truth } else { bound >= truth }
+      Outcome { bound, truth, has_warning } = answer else continue
+      expect if has_warning { bound >= truth } else { bound == truth }
     }
   }
 }
@@ -95,7 +97,7 @@ test "whatever the code, a path neither goes wrong nor goes over a bound that wa
   for _ in 0..programs_per_seed {
     sample = random_code(edit rng)
     for answer in bounds_and_truths(sample.build()) {
-      (bound, truth) = answer else continue
+      Outcome { bound, truth, .. } = answer else continue
       expect if sample.limits.is_empty() { bound == truth } else { bound >= truth }
     }
   }
@@ -106,7 +108,7 @@ test "recursions that each have one limit get the emulator's answer, however the
 ) with scenarios {
   var rng = random.new(seed)
   for answer in bounds_and_truths(random_recursions(edit rng).build()) {
-    (bound, truth) = answer else panic("every cycle has a limit")
+    Outcome { bound, truth, .. } = answer else panic("every cycle has a limit")
     expect bound == truth
   }
 }
@@ -119,7 +121,8 @@ test "a function has at most three frames in a printed chain, whatever the limit
   result = main.run_files(firmware.machine.memory, firmware.task_file)
   for answer in read_answers(firmware, result) {
     :bounded(_, lines) = answer else panic("every cycle has a limit")
-    for function, own in lines.group_by(line => line.function) {
+    frames = lines.filter(line => line.action is not :warns_of_limits)
+    for function, own in frames.group_by(line => line.function) {
       expect own.size <= 3
       if firmware.machine.limits.get(function) is some(limit) {
         expect own.sum(line => line.times) <= limit
@@ -134,7 +137,7 @@ test "an image of raw bytes gets a bound that holds, or a list of problems" (see
   for _ in 0..programs_per_seed {
     firmware = random_bytes(edit rng)
     for answer in bounds_and_truths(firmware) {
-      (bound, truth) = answer else continue
+      Outcome { bound, truth, .. } = answer else continue
       expect if firmware.machine.limits.is_empty() { bound == truth } else { bound >= truth }
     }
   }

@@ -3,8 +3,8 @@ import graph
 import ./emulator { Machine, State }
 import ./printout { Line }
 
-// Checks each line of a task's chain, and that the lines fit together wherever README.md says they
-// do.
+// Checks each line of a task's chain, and that the lines fit together unless the chain warns that
+// they may not.
 pub fn expect_real_chain(machine: Machine, task: Int, lines: [Line]) {
   var entry = task, priority = 0, start = 0
   for i, line in lines {
@@ -20,20 +20,29 @@ pub fn expect_real_chain(machine: Machine, task: Int, lines: [Line]) {
 
 // These are the lines of one task or handler.
 fn expect_real_calls(machine: Machine, entry: Int, lines: [Line]) {
-  for line in lines { expect is_real_frame(machine, line) }
+  for line in lines { expect is_true(machine, line) }
+  frames = lines.filter(line => line.action is not :warns_of_limits)
   for function, limit in machine.limits {
-    expect lines.filter(line => line.function == function).sum(line => line.times) <= limit
+    expect frames.filter(line => line.function == function).sum(line => line.times) <= limit
   }
 
   expect lines.find_where(line => line.action is :is_deepest(_)) == lines.size - 1
-  if meets_several_limits_at_once(machine, entry) { return }
 
-  // Each frame belongs to the function that the one above it enters, even as a round repeats.
-  var expected = entry
+  // Each frame belongs to the function that the one above it enters, even as a round repeats. A
+  // warning excuses the functions of its recursion, until the chain leaves them.
+  var expected = entry, excused = Set<Int>()
   for round in lines.chunks_by(line => line.times) {
     for _ in 0..round[0].times {
       for line in round {
-        expect line.function == expected
+        if not excused.has(line.function) {
+          expect line.function == expected
+          excused = if line.action is :warns_of_limits {
+            recursion_of(machine, expected)
+          } else {
+            Set()
+          }
+        }
+
         if line.action is :calls(_, callee) | :tail_calls(_, callee) { expected = callee }
       }
     }
@@ -41,7 +50,13 @@ fn expect_real_calls(machine: Machine, entry: Int, lines: [Line]) {
 }
 
 // Whether the function can get to the line's address, and do what it says with a frame of its size.
-fn is_real_frame(machine: Machine, line: Line) -> Bool {
+// A warning has to be about a recursion that does have several limits.
+fn is_true(machine: Machine, line: Line) -> Bool {
+  if line.action is :warns_of_limits {
+    members = recursion_of(machine, line.function)
+    return line.size == 0 and members.count(it => machine.limits.has(it)) > 1
+  }
+
   own = [line.function]
   with_room_to_return(machine).states_from(line.function).any(state => {
     state.chain == own and match line.action {
@@ -50,7 +65,7 @@ fn is_real_frame(machine: Machine, line: Line) -> Bool {
       :tail_calls(site, callee) =>
         state.pc == site and line.size == 0 and enters(machine, state, callee, 0)
       :is_deepest(site) => state.pc == site and makes_frame(machine, state, line.size)
-      :is_entered(_) => false
+      :is_entered(_) | :warns_of_limits => false
     }
   })
 }
@@ -68,8 +83,8 @@ fn enters(machine: Machine, state: State, callee: Int, pushed: Int) -> Bool {
     .any(next => next.chain == state.chain + [callee] and next.used == state.used + pushed)
 }
 
-// Whether a run from the entry can meet a recursion that has more than one limit in it.
-pub fn meets_several_limits_at_once(machine: Machine, entry: Int) -> Bool {
+// The functions that this one leads to, and that lead back to it.
+fn recursion_of(machine: Machine, entry: Int) -> Set<Int> {
   var callees = Map<Int, Set<Int>>()
   for state in with_room_to_return(machine).states_from(entry) {
     for i in 1..state.chain.size {
@@ -77,8 +92,7 @@ pub fn meets_several_limits_at_once(machine: Machine, entry: Int) -> Bool {
     }
   }
 
-  limited = machine.limits.keys()
-  limited.any(a => limited.any(b => a != b and leads_to(callees, a, b) and leads_to(callees, b, a)))
+  Set.of(callees.keys().filter(function => leads_to(callees, function, entry)))
 }
 
 fn leads_to(callees: Map<Int, Set<Int>>, from: Int, to: Int) -> Bool {

@@ -12,6 +12,7 @@ pub type Action =
   | tail_calls(site: Int, callee: Int)
   | is_deepest(site: Int)
   | is_entered(priority: Int)
+  | warns_of_limits
 
 // Returns an answer for each task. It checks that they come in order, that each one's lines add up
 // to its bound, and that they agree with the exit code and the list of problems.
@@ -69,6 +70,8 @@ fn read_line(firmware: Firmware, line: Str) -> Line {
     [function, "is", "deepest", "at", site] => (function, :is_deepest(address_of(firmware, site)))
     ["interrupt", "at", "priority", level, "enters", handler] =>
       (handler, :is_entered(number(level)))
+    [function, "enters", "a", "recursion", "with", "several", "limits,", ..] =>
+      (function, :warns_of_limits)
     else => panic("can't read {line}")
   }
 
