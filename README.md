@@ -39,8 +39,11 @@ any order, and `#` starts a comment. Target lists and limits are taken on trust.
 
 Every cycle of calls needs a limit on one of its functions. If functions that call each other have
 several limits among them, each is charged its heaviest way around as often as its limit allows. That
-bound is safe and its frames add up, but they may not fit together into one real chain, so give a
-recursion no more limits than it needs.
+bound is safe and its frames add up, but they may not fit together into one real chain, and it can be
+far too high. Adding a limit can even raise it, so give a recursion no more than it needs. The report
+warns of this, with a line of 0 bytes before that recursion's frames:
+
+           0  even enters a recursion with several limits, whose frames may not form one chain
 
 ## When the answer is unknown
 

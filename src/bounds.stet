@@ -8,7 +8,7 @@
 //
 // So the time doesn't depend on the limits. With one limit in a group, the chain is a real one.
 // With several, the rounds may not fit together, and the bound may be above the worst real chain.
-// Finding that one is as hard as finding a graph's longest path.
+// Finding that one is as hard as finding a graph's longest path, so the chain gets a warning.
 import cost
 import graph
 import ./certificate { Figures }
@@ -20,7 +20,7 @@ data Route { bytes: ByteCount = 0, call: Call? = none }
 
 // The most that a group with limits can use, from the first limited function in a chain onward.
 // `last` is the one that takes the exit.
-data Recursion { bytes: ByteCount, last: FunctionId, rounds: List<Frame> }
+data Recursion { bytes: ByteCount, last: FunctionId, rounds: List<Frame>, has_several_limits: Bool }
 
 // Why a function has no bound: it has a problem itself, or this callee is the nearest to one.
 type Cause = own_problem | callee(FunctionId)
@@ -150,7 +150,12 @@ fn Bounds.add_up_rounds(edit self, members: [u32]) {
   last = limited.max_by(id => @exits[id].bytes - @rounds[id].bytes) else return
   var bytes = @exits[last].bytes
   for id in limited { bytes += @round_count(id, last) * @rounds[id].bytes }
-  @recursions[@group_of(last)] = Recursion { bytes, last, rounds: @round_frames(members, last) }
+  @recursions[@group_of(last)] = Recursion {
+    bytes,
+    last,
+    rounds: @round_frames(members, last),
+    has_several_limits: limited.size > 1,
+  }
 }
 
 // The frames of a group's rounds. Each function has one, however many rounds go through it.
@@ -247,6 +252,10 @@ fn Bounds.add_recursion(self, entered: FunctionId, edit chain: Chain) -> Functio
 
   recursion = @recursions.get(@group_of(entered)) else return entered
   if @known_bound(entered) == @exits[entered].bytes { return entered }
+
+  if recursion.has_several_limits {
+    chain.push(Frame { size: 0, use: :warning_of_limits(entered) })
+  }
 
   var id = entered
   while @functions[id].limit is none {

@@ -9,13 +9,15 @@ fn bounds_of(source: Str, limits: [(Str, Limit)] = []) -> Bounds {
   solve(walk.find_functions(assembly.image, [0], hints).functions)
 }
 
-// A frame that's repeated is listed that many times.
+// A frame that's repeated is listed that many times, and a warning is left out.
 fn frame_sizes(source: Str, limits: [(Str, Limit)] = []) -> List<Int> {
   bounds = bounds_of(source, limits)
   var chain = Chain()
   bounds.add_frames(0, edit chain)
   expect bounds.of(0) == chain.bytes
-  chain.frames.flat_map(frame => List.filled(frame.times, Int(frame.size)))
+  chain.frames
+    .filter(frame => frame.use is not :warning_of_limits(_))
+    .flat_map(frame => List.filled(frame.times, Int(frame.size)))
 }
 
 test "the heaviest chain wins, and not the longest or the one with the largest frame" {

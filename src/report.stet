@@ -35,6 +35,8 @@ fn Report.describe(self, frame: Frame) -> Text {
     }
     :at_peak(id) => "{@name(id)} is deepest at {address_text(@functions[id].peak_at)}"
     :entering_handler(id, priority) => "interrupt at priority {priority} enters {@name(id)}"
+    :warning_of_limits(id) =>
+      "{@name(id)} enters a recursion with several limits, whose frames may not form one chain"
   }
 }
 
