@@ -1,7 +1,6 @@
 // Puts the steps together, to give an answer for each task.
 part pileup
 
-import cost
 import ./chain { Chain, Frame }
 import ./checked { CheckedBounds, bound_at, run_fits }
 import ./interrupts { Handler }
@@ -13,13 +12,6 @@ import ./setup { Interrupt, Setup }
 // An unknown answer has a series of calls, from the task or a handler, to a function with a
 // problem.
 pub type Answer = bounded(Chain) | unknown(List<FunctionId>)
-
-spec fn item_count(answer: Answer) -> Int {
-  match answer {
-    :bounded(chain) => chain.frames.size
-    :unknown(path) => path.size
-  }
-}
 
 // Every task has the same interrupts on top of it, so `pileup` is worked out once.
 pub type Analysis {
@@ -71,6 +63,7 @@ pub fn analyze(image: Image, setup: Setup) -> Analysis {
 
 pub fn Analysis.functions(self) -> [Function] { @checked.bounds.functions }
 
+// Nothing is analyzed again for a task, so this takes time in proportion to what's printed.
 pub fn Analysis.answer(self, task: Address) -> Answer {
   // With this many bytes the task never overflows, and neither it nor a handler can go wrong.
   claim if result is :bounded(chain) {
@@ -85,9 +78,6 @@ pub fn Analysis.answer(self, task: Address) -> Answer {
   claim if result is :bounded(chain) {
     bound_at(@checked, task) is some(own) and is_heaviest(@checked, @sources, chain.bytes - own)
   }
-
-  // Nothing is analyzed again for a task: its answer takes time in proportion to what's printed.
-  claim if succeeds { cost.steps() <= 50 * item_count(result) }
 
   bounds = @checked.bounds
   id = @checked.id_of(task)

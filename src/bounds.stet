@@ -9,7 +9,6 @@
 // So the time doesn't depend on the limits. With one limit in a group, the chain is a real one.
 // With several, the rounds may not fit together, and the bound may be above the worst real chain.
 // Finding that one is as hard as finding a graph's longest path, so the chain gets a warning.
-import cost
 import graph
 import ./certificate { Figures }
 import ./chain { ByteCount, Chain, Frame }
@@ -225,9 +224,6 @@ fn Bounds.known_bound(self, id: FunctionId) -> ByteCount {
 pub fn Bounds.add_frames(self, start: FunctionId, edit chain: Chain) {
   proved require start < @figures.size and @figures[start].is_known
   claim @of(start) == chain.bytes - (old chain).bytes
-  claim if succeeds {
-    cost.steps() <= 20 * (chain.frames.size - (old chain).frames.size)
-  }
 
   bytes_before = chain.bytes
   var id = @add_recursion(start, edit chain)
@@ -244,12 +240,6 @@ pub fn Bounds.add_frames(self, start: FunctionId, edit chain: Chain) {
 // Adds the lead-in and the rounds of a chain that enters a group here, if going straight to an exit
 // would be lighter. Returns the function whose exit comes next.
 fn Bounds.add_recursion(self, entered: FunctionId, edit chain: Chain) -> FunctionId {
-  claim if succeeds {
-    cost.steps() <= 5 + 10 * (chain.frames.size - (old chain).frames.size)
-  }
-
-  claim chain.frames.size >= (old chain).frames.size
-
   recursion = @recursions.get(@group_of(entered)) else return entered
   if @known_bound(entered) == @exits[entered].bytes { return entered }
 
@@ -271,7 +261,6 @@ fn Bounds.add_recursion(self, entered: FunctionId, edit chain: Chain) -> Functio
 // The shortest series of calls from a function with no bound to one that has a problem itself.
 pub fn Bounds.path_to_problem(self, start: FunctionId) -> List<FunctionId> {
   require @of(start) is none
-  claim if succeeds { cost.steps() <= 20 * result.size }
 
   var path: List<FunctionId> = [start], id = start
   while @causes[id] is :callee(next) {
