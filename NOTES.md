@@ -1,6 +1,19 @@
 # Notes
 
 ## Open questions
+- **Is a safe bound enough for a recursion with several limits?** SPEC.md asks for the call chain
+  responsible. Here such a bound can be far too high, against rule 4, and the report warns that its
+  frames may not form one chain. If `even` and `odd` call each other with frames of 10 and 20 bytes,
+  `limit even 2` gives 60 bytes, and adding `limit odd 1000` gives 20,020. The alternatives are an
+  exact search, which can take exponential time, or refusing a second limit in one recursion.
+- **Do real images have thousands of functions that run into the same code?** Here that code is
+  followed once for each of them, so time and memory can grow with the square of the image's size. A
+  contrived image of 64 KB takes 1.3 GB, and one of 256 KB would take about 20 GB, or crash for lack
+  of it, against rule 6. The alternatives are to refuse an image past some amount of work, or to follow
+  shared code once, which needs a new walk and a new proof.
+- **Should paths that meet with different amounts on the stack get a bound?** Here the answer is
+  unknown, even if there's a bound, as in `branch a; reserve 4; a: halt`. The alternative is to follow
+  the code once for each amount, up to some number of them.
 - **Is a cycle of tail calls recursion?** It uses no stack, but SPEC.md says that recursion without a
   limit is unknown, and makes no exception. So it needs a limit too. If the cycle has nothing but tail
   calls, any limit gives the same bound. A plain jump is a loop, and needs none.
@@ -22,7 +35,7 @@
 6. A damaged image or task file gets a reason, and not a crash.
 
 ## Other rules
-- The code after a call only counts if the callee has a path that returns.
+- The code after a call only counts if the callee has a path that returns, even one that the limits rule out. So with `limit f 1`, what comes after f's call of itself still counts.
 - Code that no task or handler can reach is never read, so it can hold anything.
 - A function starts wherever a task, a handler, a `call` or a `tail` goes. A `function` line only names it.
 - Tasks are reported in the order of their lines. Of equally heavy handlers, the first is shown.

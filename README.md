@@ -115,15 +115,20 @@ The walk's check also refuses a function that's listed twice.
 **Tested**
 - The command runs on random programs with up to three tasks and any priorities, and an emulator runs
   them down every path, with interrupts. It never goes over a printed bound. It meets the bound
-  exactly if there are no limits, or if no recursion has more than one and every call can be skipped.
-  A well-formed program is unknown exactly when it can reach a cycle with no limit.
+  exactly if there are no limits. With limits it does so if the chain has no warning, and each call
+  can be skipped without skipping any other code. A well-formed program is unknown exactly when it can
+  reach a cycle with no limit.
 - The emulator confirms each printed frame's size, address and callee. Each frame follows from the one
-  above, unless a recursion has several limits.
+  above, except in a recursion that the chain warns of. A function has at most three frames in the
+  chain of a task or a handler, whatever the limits.
+- A task that's unknown for lack of a limit is given a shortest series of calls to a cycle.
 - src/machine.stet follows the emulator down random paths, without interrupts.
-- Images of raw bytes, and damaged images and task files, get answers or a reason.
+- Images of raw bytes, and damaged images and task files, get answers or a reason. However a line of
+  the task file ends, the next one is read or the file is refused.
 - Each reason for an unknown answer, each mistake in a task file, and that a function is analyzed once
-  though 2^80 paths or 100,000 tasks lead to it.
+  though 2^80 paths or 100,000 tasks lead to it, whether or not it has a bound.
 - Full images of 16 MiB. On four cores, one with 130,000 functions took 0.25 s and 150 MB, of which
   the walk's check costs 0.07 s and 40 MB. The worst of test/large.py, a cycle through two million
-  functions, took 2 s and 1.2 GB. Time and memory grow with the total size of the functions, so code
-  that many of them jump into is paid for in each.
+  functions, took 2 to 3 s and 1.3 GB. Time and memory grow with the total size of the functions, so
+  code that many of them run into is paid for in each. An image of just 64 KB, with 8,000 entries into
+  one stretch of code, took 4 s and 1.3 GB.
