@@ -11,17 +11,6 @@
   contrived image of 64 KB takes 1.3 GB, and one of 256 KB would take about 20 GB, or crash for lack
   of it, against rule 6. The alternatives are to refuse an image past some amount of work, or to follow
   shared code once, which needs a new walk and a new proof.
-- **Should paths that meet with different amounts on the stack get a bound?** Here the answer is
-  unknown, even if there's a bound, as in `branch a; reserve 4; a: halt`. The alternative is to follow
-  the code once for each amount, up to some number of them.
-- **Is a cycle of tail calls recursion?** It uses no stack, but SPEC.md says that recursion without a
-  limit is unknown, and makes no exception. So it needs a limit too. If the cycle has nothing but tail
-  calls, any limit gives the same bound. A plain jump is a loop, and needs none.
-- **What does a limit count?** SPEC.md doesn't say. Here it's the most times that one function
-  appears in one call chain, as in the source code. An appearance that ended in a tail call still
-  counts, though its frame is gone.
-- **Which stack do handlers use?** Here it's the stack of the task that they interrupt, so every task
-  pays for the whole pileup.
 
 ## Rules that must always hold
 1. If I give a task the bytes that were reported, it never overflows, whichever path it takes and
@@ -35,6 +24,10 @@
 6. A damaged image or task file gets a reason, and not a crash.
 
 ## Other rules
+- Paths that meet with different amounts on the stack make the answer unknown, even where there's a bound, as in `branch a; reserve 4; a: halt`.
+- A cycle of tail calls needs a limit, though it uses no stack. A plain jump is a loop, and needs none.
+- A limit counts appearances that left by a tail call, though their frames are gone.
+- Handlers run on the stack of the task that they interrupt, so every task pays for the whole pileup.
 - The code after a call only counts if the callee has a path that returns, even one that the limits rule out. So with `limit f 1`, what comes after f's call of itself still counts.
 - Code that no task or handler can reach is never read, so it can hold anything.
 - A function starts wherever a task, a handler, a `call` or a `tail` goes. A `function` line only names it.

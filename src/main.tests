@@ -147,6 +147,20 @@ test "frames that may not be one call chain aren't passed off as one" with scena
     """)
 }
 
+test "a cycle of tail calls is unknown, and so are paths that meet unevenly" with scenarios {
+  source = "ping: tail pong; pong: tail ping; odd: branch a; reserve 4; a: halt"
+  expect run(source, "task ping\ntask odd") == printed(1, """
+    task ping: unknown, because of ping
+
+    task odd: unknown, because of odd
+
+    problems:
+      0x000000 in ping: a recursive call has no limit
+      0x000004 in pong: a recursive call has no limit
+      0x000010 in odd: two paths meet with different amounts on the stack
+    """)
+}
+
 test "a mistake in the task file is reported with its line" with scenarios {
   expect run("main: halt", "\ntask mian") == refused("tasks:2: no function is named mian")
 }
