@@ -4,10 +4,10 @@ import random
 import server/scenarios
 import ./audit { expect_real_chain }
 import ./main
-import ./printout { read_answers }
+import ./printout { Answer, read_answers }
 import ./samples {
   Firmware, Sample, random_bytes, random_code, random_functions, random_large_recursion,
-  random_priorities, random_recursions, random_tasks,
+  random_priorities, random_recursions, random_small_recursion, random_tasks,
 }
 
 const programs_per_seed = 10
@@ -16,10 +16,13 @@ const programs_per_seed = 10
 // it may not be a real one.
 data Outcome { bound: Int, truth: Int, has_warning: Bool }
 
+fn answers_of(firmware: Firmware) -> List<Answer> {
+  read_answers(firmware, main.run_files(firmware.machine.memory, firmware.task_file))
+}
+
 // Returns none for a task that's unknown. It also checks each printed chain against the image.
 fn bounds_and_truths(firmware: Firmware) -> List<Outcome?> {
-  result = main.run_files(firmware.machine.memory, firmware.task_file)
-  answers = read_answers(firmware, result)
+  answers = answers_of(firmware)
   List.filled_by(answers.size, i => {
     :bounded(bound, lines) = answers[i] else return none
     expect_real_chain(firmware.machine, firmware.tasks[i], lines)
@@ -110,6 +113,41 @@ test "recursions that each have one limit get the emulator's answer, however the
   for answer in bounds_and_truths(random_recursions(edit rng).build()) {
     Outcome { bound, truth, .. } = answer else panic("every cycle has a limit")
     expect bound == truth
+  }
+}
+
+test "a recursion with several limits gets the emulator's answer, unless it's too large" (seed: u32)
+    with scenarios {
+  var rng = random.new(seed)
+  var sample = random_small_recursion(edit rng)
+  if rng.below(2) == 0 { sample.handlers.push(("f{rng.below(2)}", 1)) }
+  for answer in bounds_and_truths(sample.build()) {
+    Outcome { bound, truth, has_warning } = answer else panic("every cycle has a limit")
+    expect if has_warning { bound >= truth } else { bound == truth }
+  }
+}
+
+test "adding a limit never raises a bound, unless the new report warns" (seed: u32) with scenarios {
+  var rng = random.new(seed)
+  count = 2 + rng.below(7)
+  var sample = Sample {
+    ..random_functions(edit rng, count).0,
+    tasks: List.filled_by(count, f => "f{f}"),
+    handlers: List.filled_by(rng.below(2), _ => ("f{rng.below(count)}", 1)),
+  }
+
+  var unlimited = copy sample.tasks, before = answers_of(sample.build())
+  rng.shuffle(edit unlimited)
+  for function in unlimited {
+    sample.limits.push((function, 1 + rng.below([3, 3, 30, 0xffff_ffff][rng.below(4)])))
+    after = answers_of(sample.build())
+    for task, answer in before {
+      :bounded(bound_before, _) = answer else continue
+      :bounded(bound, lines) = after[task] else panic("a limit made a task unknown")
+      expect bound <= bound_before or lines.any(line => line.action is :warns_of_limits)
+    }
+
+    before = after
   }
 }
 

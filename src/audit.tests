@@ -28,34 +28,77 @@ fn expect_real_calls(machine: Machine, entry: Int, lines: [Line]) {
 
   expect lines.find_where(line => line.action is :is_deepest(_)) == lines.size - 1
 
-  // Each frame belongs to the function that the one above it enters, even as a round repeats. A
-  // warning excuses the functions of its recursion, until the chain leaves them.
-  var expected = entry, excused = Set<Int>()
+  // The chain goes through one recursion after another, and never comes back to one.
+  var expected = entry, start = 0
+  while start < lines.size {
+    expect lines[start].function == expected
+    members = recursion_of(machine, expected)
+    rest = lines[start..]
+    own = rest[..rest.find_where(line => not members.has(line.function)) else rest.size]
+    expect_recursion(machine, members, own)
+    start += own.size
+    expected = next_function(own[own.size - 1])
+  }
+}
+
+// These are the lines of one recursion, or the line of a function that isn't in any.
+fn expect_recursion(machine: Machine, members: Set<Int>, lines: [Line]) {
+  limits = members.filter_map(member => machine.limits.get(member))
+  var size = i128(members.size)
+  for limit in limits { size *= limit + 1 }
+
+  expect not lines[1..].any(line => line.action is :warns_of_limits)
+  if lines[0].action is :warns_of_limits {
+    expect limits.size > 1 and size > 1_000_000
+  } else if limits.size > 1 {
+    expect Set.of(lines.map(line => (line.function, line.action))).size == lines.size
+    expect can_be_ordered(lines)
+  } else {
+    expect_rounds(lines)
+  }
+}
+
+// Each frame belongs to the function that the one above it enters, even as a round repeats.
+fn expect_rounds(lines: [Line]) {
+  var expected = lines[0].function
   for round in lines.chunks_by(line => line.times) {
     for _ in 0..round[0].times {
       for line in round {
-        if not excused.has(line.function) {
-          expect line.function == expected
-          excused = if line.action is :warns_of_limits {
-            recursion_of(machine, expected)
-          } else {
-            Set()
-          }
-        }
-
-        if line.action is :calls(_, callee) | :tail_calls(_, callee) { expected = callee }
+        expect line.function == expected
+        expected = next_function(line)
       }
     }
   }
 }
 
+// The function that a chain has got to, and how many frames it has used of each line.
+data Progress { function: Int, used: List<Int> }
+
+// Whether one chain has just these frames, first uses the lines in this order, and ends at the last.
+fn can_be_ordered(lines: [Line]) -> Bool {
+  start = Progress { function: lines[0].function, used: List.filled(lines.size, 0) }
+  all_used = lines.map(line => line.times)
+  found = graph.first_reachable([start], it => it.used == all_used, so_far => {
+    first_unused = so_far.used.find(0) else return []
+    List.filled_by(first_unused + 1, i => i)
+      .filter(i => lines[i].function == so_far.function and so_far.used[i] < lines[i].times)
+      .map(i => {
+        var used = copy so_far.used
+        used[i] += 1
+        Progress { function: next_function(lines[i]), used }
+      })
+  })
+
+  found is not none
+}
+
+fn next_function(line: Line) -> Int {
+  if line.action is :calls(_, callee) | :tail_calls(_, callee) { callee } else { line.function }
+}
+
 // Whether the function can get to the line's address, and do what it says with a frame of its size.
-// A warning has to be about a recursion that does have several limits.
 fn is_true(machine: Machine, line: Line) -> Bool {
-  if line.action is :warns_of_limits {
-    members = recursion_of(machine, line.function)
-    return line.size == 0 and members.count(it => machine.limits.has(it)) > 1
-  }
+  if line.action is :warns_of_limits { return line.size == 0 }
 
   own = [line.function]
   with_room_to_return(machine).states_from(line.function).any(state => {
@@ -92,7 +135,7 @@ fn recursion_of(machine: Machine, entry: Int) -> Set<Int> {
     }
   }
 
-  Set.of(callees.keys().filter(function => leads_to(callees, function, entry)))
+  Set.of([entry] + callees.keys().filter(function => leads_to(callees, function, entry)))
 }
 
 fn leads_to(callees: Map<Int, Set<Int>>, from: Int, to: Int) -> Bool {

@@ -107,15 +107,36 @@ pub fn random_recursions(edit rng: Rng) -> Sample {
 pub fn random_large_recursion(edit rng: Rng) -> Sample {
   count = 2 + rng.below(39)
   limited = List.filled_by(count, f => f).filter(f => f == 0 or rng.below(2) == 0)
+  var sample = random_recursion(edit rng, count, limited)
+  sample.limits = limited.map(f => ("f{f}", 1 + rng.below([3, 0xffff_ffff][rng.below(2)])))
+  sample
+}
+
+// One recursion with two or three small limits, which the emulator can run. Sometimes another
+// function has a limit that's never reached, but makes the recursion too large to search.
+pub fn random_small_recursion(edit rng: Rng) -> Sample {
+  count = 2 + rng.below(4)
+  var others = List.filled_by(count - 1, i => i + 1)
+  rng.shuffle(edit others)
+  limited = [0] + others.first_items(1 + rng.below(2))
+  var sample = random_recursion(edit rng, count, limited)
+  sample.limits = limited.map(f => ("f{f}", 1 + rng.below(5 - limited.size)))
+  if limited.size < count and rng.below(3) == 0 {
+    sample.limits.push(("f{others[others.size - 1]}", 1_000_000))
+  }
+
+  sample
+}
+
+// Functions that all lead to each other. Every cycle goes through one of `limited`, which has f0.
+fn random_recursion(edit rng: Rng, count: Size, limited: [Int]) -> Sample {
   var sample = Sample { tasks: random_tasks(edit rng, count).map(f => "f{f}") }
   for f in 0..count {
-    // Only a function with a limit is called from further on, so every cycle has one.
     callees = List.filled_by(count, it => it).filter(it => it > f or limited.has(it))
     others = List.filled_by(rng.below(3), _ => callees[rng.below(callees.size)])
     sample.add_function(edit rng, f, ([(f + 1) % count] + others).map(it => List.filled(1, it)))
   }
 
-  sample.limits = limited.map(f => ("f{f}", 1 + rng.below([3, 0xffff_ffff][rng.below(2)])))
   sample
 }
 
