@@ -74,20 +74,26 @@ fn expect_rounds(lines: [Line]) {
 // The function that a chain has got to, and how many frames it has used of each line.
 data Progress { function: Int, used: List<Int> }
 
-// Whether one chain has just these frames, first uses the lines in this order, and ends at the last.
+// Whether one chain has just these frames, first uses the lines in this order, and ends at the
+// last.
 fn can_be_ordered(lines: [Line]) -> Bool {
   start = Progress { function: lines[0].function, used: List.filled(lines.size, 0) }
   all_used = lines.map(line => line.times)
-  found = graph.first_reachable([start], it => it.used == all_used, so_far => {
-    first_unused = so_far.used.find(0) else return []
-    List.filled_by(first_unused + 1, i => i)
-      .filter(i => lines[i].function == so_far.function and so_far.used[i] < lines[i].times)
-      .map(i => {
-        var used = copy so_far.used
-        used[i] += 1
-        Progress { function: next_function(lines[i]), used }
-      })
-  })
+  found = graph.first_reachable(
+    [start],
+    it => it.used == all_used,
+    so_far => {
+      first_unused = so_far.used.find(0) else return []
+      List
+        .filled_by(first_unused + 1, i => i)
+        .filter(i => lines[i].function == so_far.function and so_far.used[i] < lines[i].times)
+        .map(i => {
+          var used = copy so_far.used
+          used[i] += 1
+          Progress { function: next_function(lines[i]), used }
+        })
+    },
+  )
 
   found is not none
 }

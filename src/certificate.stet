@@ -2,8 +2,10 @@
 //
 // The check looks at each function and each call by itself, and trusts nothing about how the
 // figures were found, not even that the groups are right. So the solver can be changed freely.
+part tables
+
 import ./chain { ByteCount }
-import ./program { Call, Function }
+import ./program { Call, Function, FunctionId, Limit }
 
 // What the solver says about one function. If it isn't known, the other figures aren't used.
 pub data Figures {
@@ -16,9 +18,10 @@ pub data Figures {
   price: ByteCount,
 
   // A chain from here uses at most `exit`, or else at most `uncharged` plus its charges in this
-  // group.
+  // group. If it has a table, that takes the place of `uncharged`.
   exit: ByteCount,
   uncharged: ByteCount,
+  table: Frozen<Table>? = none,
 }
 
 // One function's frame in a chain that could really happen.
@@ -65,11 +68,7 @@ pub spec fn is_certificate(functions: [Function], figures: [Figures]) -> Bool {
     own = figures[id]
     is_priced(functions[id], own)
       and if own.is_known {
-        covers_function(
-          functions[id],
-          own,
-          allowance(functions, figures, own.group, functions.size),
-        )
+        covers_function(functions, figures, functions[id], own)
           and every call in functions[id].calls {
             call.callee < functions.size
               and covers_call(own, call, functions[call.callee], figures[call.callee])
@@ -82,18 +81,33 @@ spec fn is_priced(function: Function, own: Figures) -> Bool {
   if function.limit is none { own.price == 0 } else { own.price >= 0 }
 }
 
-spec fn covers_function(function: Function, own: Figures, group_allowance: Int) -> Bool {
+spec fn covers_function(
+  functions: [Function],
+  figures: [Figures],
+  function: Function,
+  own: Figures,
+) -> Bool {
+  group_allowance = allowance(functions, figures, own.group, functions.size)
   function.problems.size == 0
     and function.peak <= own.exit <= own.bound
-    and own.uncharged + group_allowance <= own.bound
-    and (function.limit is none or own.exit <= own.uncharged + own.price)
+    and if own.table is some(table) {
+      has_place_values(functions, figures, own.group, functions.size)
+        and covers_table(figures, function, own, table.value, group_allowance)
+    } else {
+      own.uncharged + group_allowance <= own.bound
+        and (function.limit is none or own.exit <= own.uncharged + own.price)
+    }
 }
 
 spec fn covers_call(own: Figures, call: Call, callee: Function, next: Figures) -> Bool {
   if not next.is_known { return false }
   if next.group != own.group { return call.held + next.bound <= own.exit }
-  call.held + next.uncharged <= own.uncharged + own.price
-    and (callee.limit is not none or call.held + next.exit <= own.exit)
+  (callee.limit is not none or call.held + next.exit <= own.exit)
+    and match (own.table, next.table) {
+      (none, none) => call.held + next.uncharged <= own.uncharged + own.price
+      (some(table), some(next_table)) => covers_rounds(table.value, call, callee, next_table.value)
+      else => false
+    }
 }
 
 // The most that the limits let a chain be charged in a group, for the first `count` functions.
@@ -111,15 +125,22 @@ pub fn check(functions: [Function], figures: [Figures]) -> Bool {
     return false
   }
 
-  allowances = group_allowances(functions, figures)
+  groups = add_up_groups(functions, figures)
   for id, function in functions {
     own = figures[id]
     if own.price < 0 or (function.limit is none and own.price != 0) { return false }
     if not own.is_known { continue }
     if not function.problems.is_empty() { return false }
     if not function.peak <= own.exit <= own.bound { return false }
-    if own.uncharged + allowances[own.group] > own.bound { return false }
-    if function.limit is not none and own.exit > own.uncharged + own.price { return false }
+    group = groups[own.group]
+    if own.table is some(table) {
+      if not group.has_place_values { return false }
+      if not check_table(figures, function, own, table.value, group.allowance) { return false }
+    } else {
+      if own.uncharged + group.allowance > own.bound { return false }
+      if function.limit is not none and own.exit > own.uncharged + own.price { return false }
+    }
+
     if not function.calls.all(call => check_call(functions, figures, own, call)) { return false }
   }
 
@@ -135,23 +156,39 @@ fn check_call(functions: [Function], figures: [Figures], own: Figures, call: Cal
   next = figures.get(call.callee) else return false
   if not next.is_known { return false }
   if next.group != own.group { return call.held + next.bound <= own.exit }
-  call.held + next.uncharged <= own.uncharged + own.price
-    and (functions[call.callee].limit is not none or call.held + next.exit <= own.exit)
+  callee = functions[call.callee]
+  (callee.limit is not none or call.held + next.exit <= own.exit)
+    and match (own.table, next.table) {
+      (none, none) => call.held + next.uncharged <= own.uncharged + own.price
+      (some(table), some(next_table)) => check_rounds(table.value, call, callee, next_table.value)
+      else => false
+    }
 }
 
-fn group_allowances(functions: [Function], figures: [Figures]) -> List<ByteCount> {
+data Group { allowance: ByteCount = 0, has_place_values: Bool = true }
+
+fn add_up_groups(functions: [Function], figures: [Figures]) -> List<Group> {
   require figures.size == functions.size
   claim result.size == figures.size
-  claim every group in 0..result.size {
-    result[group] == allowance(functions, figures, group, functions.size)
+  claim every number, group in result {
+    group.allowance == allowance(functions, figures, number, functions.size)
+      and group.has_place_values == has_place_values(functions, figures, number, functions.size)
   }
 
-  var totals = List.filled(figures.size, ByteCount(0))
+  var groups = List.filled(figures.size, Group {})
   for id, own in figures {
-    if functions[id].limit is some(limit) { totals[own.group] += limit * own.price }
+    invariant groups.size == figures.size and every number, group in groups {
+      group.allowance == allowance(functions, figures, number, id)
+        and group.has_place_values == has_place_values(functions, figures, number, id)
+    }
+
+    limit = functions[id].limit else continue
+    edit group = groups[own.group]
+    if own.price != group.allowance + 1 { group.has_place_values = false }
+    group.allowance += limit * own.price
   }
 
-  totals
+  groups
 }
 
 // What a chain is charged in a group, for the first `count` functions.
@@ -198,15 +235,39 @@ proof fn chain_fits(functions: [Function], figures: [Figures], links: [Link]) {
   require is_chain(functions, links), obeys_limits(functions, links)
   require figures[links[0].function].is_known
 
-  spec own = figures[links[0].function]
+  spec id = links[0].function
+  spec own = figures[id]
   spec total = links.sum(link => link.size)
+  spec charge = charges(figures, links, own.group, functions.size)
   claim total <= own.bound
-  claim total <= own.uncharged + charges(figures, links, own.group, functions.size)
-    or (functions[links[0].function].limit is none and total <= own.exit)
+  claim if own.table is some(table) {
+    if functions[id].limit is none {
+      total <= own.exit or fits_a_round(figures, table.value, charge, total)
+    } else {
+      total <= heaviest_from(figures, id, charge)
+    }
+  } else {
+    total <= own.uncharged + charge or (functions[id].limit is none and total <= own.exit)
+  }
 
   rest = links[1..]
   charges_are_allowed(functions, figures, links, own.group, functions.size)
   if links.size > 1 { chain_fits(functions, figures, rest) }
+  if own.table is some(table) {
+    prove total <= own.exit or fits_a_round(figures, table.value, charge - own.price, total)
+    if functions[id].limit is some(limit) {
+      charge_shows_appearance(functions, figures, links, id)
+      table_holds(
+        figures,
+        functions[id],
+        own,
+        table.value,
+        allowance(functions, figures, own.group, functions.size),
+        charge,
+        total,
+      )
+    }
+  }
 }
 
 proof fn chain_has_no_problem(functions: [Function], figures: [Figures], links: [Link]) {
