@@ -1,11 +1,10 @@
 # Notes
 
 ## Open questions
-- **Is a safe bound enough for a recursion with several limits?** SPEC.md asks for the call chain
-  responsible. Here such a bound can be far too high, against rule 4, and the report warns that its
-  frames may not form one chain. If `even` and `odd` call each other with frames of 10 and 20 bytes,
-  `limit even 2` gives 60 bytes, and adding `limit odd 1000` gives 20,020. The alternatives are an
-  exact search, which can take exponential time, or refusing a second limit in one recursion.
+- **Is a call in shared code one call, or one for each function that runs into it?** The owner says
+  that a call is an address and a callee, and gets one line. But two functions of a recursion can
+  make the same call with frames of different sizes, and one line would break rule 7. So here each
+  of them gets its own.
 - **Do real images have thousands of functions that run into the same code?** Here that code is
   followed once for each of them, so time and memory can grow with the square of the image's size. A
   contrived image of 64 KB takes 1.3 GB, and one of 256 KB would take about 20 GB, or crash for lack
@@ -14,7 +13,7 @@
 
 ## Rules that must always hold
 1. If I give a task the bytes that were reported, it never overflows, whichever path it takes and
-   whenever interrupts come.
+   whenever interrupts come. I can be as sure of that with several limits as with one.
 2. I'm never given a number that rests on a guess. Recursion without a limit, an indirect call without
    a target list, or code that can't be followed makes the answer unknown.
 3. The frames in the printed chain add up exactly to the bound.
@@ -22,6 +21,9 @@
    same priority are never counted together.
 5. Each function is analyzed once, however many paths lead to it.
 6. A damaged image or task file gets a reason, and not a crash.
+7. Unless a report warns, the frames of its task, and of each handler, can be ordered as one call
+   chain that keeps every limit.
+8. Adding a limit never raises a bound, unless the new report warns.
 
 ## Other rules
 - Paths that meet with different amounts on the stack make the answer unknown, even where there's a bound, as in `branch a; reserve 4; a: halt`.

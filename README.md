@@ -37,11 +37,22 @@ the output couldn't be written.
 An address is written as `0x1a0`, and a FUNCTION or a TARGET is a name or an address. Lines can be in
 any order, and `#` starts a comment. Target lists and limits are taken on trust.
 
-Every cycle of calls needs a limit on one of its functions. If functions that call each other have
-several limits among them, each is charged its heaviest way around as often as its limit allows. That
-bound is safe and its frames add up, but they may not fit together into one real chain, and it can be
-far too high. Adding a limit can even raise it, so give a recursion no more than it needs. The report
-warns of this, with a line of 0 bytes before that recursion's frames:
+## Recursion
+
+Every cycle of calls needs a limit on one of its functions. Functions that all lead to each other
+are one recursion. If it has just one limit, its lines are the way to that function, the round that
+repeats, and the way out.
+
+If it has several, you get the heaviest chain that keeps them all at once, from where the recursion
+is entered. There's a line for each call that the chain makes, in the order in which it first makes
+them. That takes a search, which has a ceiling. A recursion's *size* is its number of functions,
+multiplied by each of its limits plus one, so three functions with limits of 8 and 100 make
+3 x 9 x 101. It's searched if its size is at most 1,000,000.
+
+In one that isn't searched, each function with a limit is charged its heaviest way around as often as
+that limit allows. That bound is safe and its frames add up, but they may not fit together into one
+real chain, and it can be far too high. Adding a limit can even raise it. The report warns of this,
+with a line of 0 bytes before that recursion's frames:
 
            0  even enters a recursion with several limits, whose frames may not form one chain
 

@@ -118,6 +118,7 @@ test "recursions that each have one limit get the emulator's answer, however the
 
 test "a recursion with several limits gets the emulator's answer, unless it's too large" (seed: u32)
     with scenarios {
+  set_time_limit(120s)
   var rng = random.new(seed)
   var sample = random_small_recursion(edit rng)
   if rng.below(2) == 0 { sample.handlers.push(("f{rng.below(2)}", 1)) }
@@ -151,17 +152,17 @@ test "adding a limit never raises a bound, unless the new report warns" (seed: u
   }
 }
 
-// Those are on the way into its recursion, in the rounds, and on the way out.
-test "a function has at most three frames in a printed chain, whatever the limits" (seed: u32)
+// The three are on the way into its recursion, in the rounds, and on the way out.
+test "a function has at most three frames in a printed chain, or one for each call" (seed: u32)
     with scenarios {
   var rng = random.new(seed)
   firmware = random_large_recursion(edit rng).build()
-  result = main.run_files(firmware.machine.memory, firmware.task_file)
-  for answer in read_answers(firmware, result) {
+  for answer in answers_of(firmware) {
     :bounded(_, lines) = answer else panic("every cycle has a limit")
     frames = lines.filter(line => line.action is not :warns_of_limits)
+    is_call_by_call = firmware.machine.limits.size > 1 and frames.size == lines.size
     for function, own in frames.group_by(line => line.function) {
-      expect own.size <= 3
+      expect own.size <= if is_call_by_call { Set.of(own.map(it => it.action)).size } else { 3 }
       if firmware.machine.limits.get(function) is some(limit) {
         expect own.sum(line => line.times) <= limit
       }

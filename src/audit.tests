@@ -148,11 +148,8 @@ fn leads_to(callees: Map<Int, Set<Int>>, from: Int, to: Int) -> Bool {
   graph.reachable([from], caller => callees.get(caller)?.keys() else []).has(to)
 }
 
-// The code after a call counts if the callee can return at all, and that may take one more
-// appearance of a function than its limit allows.
+// The code after a call counts if the callee can return at all, whatever the limits. A function
+// needs to appear once on the way to that call, and once more on the way to a `ret`.
 fn with_room_to_return(machine: Machine) -> Machine {
-  Machine {
-    ..machine,
-    limits: Map.of_pairs(machine.limits.map((entry, limit) => (entry, max(limit, 2)))),
-  }
+  Machine { ..machine, limits: Map.of_pairs(machine.limits.map((entry, _) => (entry, 2))) }
 }

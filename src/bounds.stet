@@ -7,12 +7,14 @@
 // for every time that it may appear, except that one of them ends with an exit instead.
 //
 // So the time doesn't depend on the limits. With one limit in a group, the chain is a real one.
-// With several, the rounds may not fit together, and the bound may be above the worst real chain.
-// Finding that one is as hard as finding a graph's longest path, so the chain gets a warning.
+// With several, the rounds may not fit together, so search.stet finds the worst real chain instead.
+// That's as hard as finding a graph's longest path, so a group that's too large for it is still
+// charged in this way, and its chain gets a warning.
 import graph
 import ./certificate { Figures }
 import ./chain { ByteCount, Chain, Frame }
 import ./program { Call, Function, FunctionId, Problem }
+import ./search { Search, Tally }
 
 // The heaviest way on from a function: its bytes, and the call that it starts with, if any.
 data Route { bytes: ByteCount = 0, call: Call? = none }
@@ -37,8 +39,9 @@ pub type Bounds {
   // For each function, the route to the top of the stack that meets no more of those.
   exits: List<Route>,
 
-  // By the number of the group.
+  // A group with limits is in one of these. The first is by the number of the group.
   recursions: Map<u32, Recursion> = Map(),
+  search: Search = Search(),
 
   // The results, which are all that `of` reads.
   pub readonly figures: List<Figures> = [],
@@ -80,7 +83,11 @@ fn propose(take functions: List<Function>) -> Bounds {
   var bounds = Bounds { functions, groups, causes, rounds: routes, exits: routes }
   for members in order.chunks_by(id => bounds.group_of(id)) {
     for id in members { bounds.find_routes(id) }
-    bounds.add_up_rounds(members)
+    if search.size_to_search(bounds.functions, members) is none {
+      bounds.add_up_rounds(members)
+    } else {
+      bounds.search.add(bounds.functions, members, id => bounds.exits[id].bytes)
+    }
   }
 
   bounds
@@ -193,6 +200,18 @@ fn Bounds.round_count(self, id: FunctionId, last: FunctionId) -> Size {
 fn Bounds.group_of(self, id: FunctionId) -> u32 { @groups.labels[id] }
 
 fn Bounds.figures_of(self, id: FunctionId) -> Figures {
+  if @search.members.get(id) is some(member) {
+    return Figures {
+      is_known: true,
+      group: @group_of(id),
+      bound: member.bound,
+      price: member.price,
+      exit: @exits[id].bytes,
+      uncharged: 0,
+      table: member.table,
+    }
+  }
+
   is_limited = @functions[id].limit is not none
   var uncharged: ByteCount = if is_limited { 0 } else { @rounds[id].bytes }
   if @recursions.get(@group_of(id)) is some(recursion) {
@@ -215,6 +234,7 @@ pub fn Bounds.of(self, id: FunctionId) -> ByteCount? {
 }
 
 fn Bounds.known_bound(self, id: FunctionId) -> ByteCount {
+  if @search.members.get(id) is some(member) { return member.bound }
   recursion = @recursions.get(@group_of(id)) else return @exits[id].bytes
   lead_in: ByteCount = if @functions[id].limit is none { @rounds[id].bytes } else { 0 }
   max(@exits[id].bytes, lead_in + recursion.bytes)
@@ -240,6 +260,7 @@ pub fn Bounds.add_frames(self, start: FunctionId, edit chain: Chain) {
 // Adds the lead-in and the rounds of a chain that enters a group here, if going straight to an exit
 // would be lighter. Returns the function whose exit comes next.
 fn Bounds.add_recursion(self, entered: FunctionId, edit chain: Chain) -> FunctionId {
+  if @search.members.has(entered) { return @add_searched(entered, edit chain) }
   recursion = @recursions.get(@group_of(entered)) else return entered
   if @known_bound(entered) == @exits[entered].bytes { return entered }
 
@@ -256,6 +277,23 @@ fn Bounds.add_recursion(self, entered: FunctionId, edit chain: Chain) -> Functio
 
   for frame in recursion.rounds { chain.push(frame) }
   recursion.last
+}
+
+// Adds one frame for each call that a chain makes inside a group that was searched, even on its way
+// to the exit. Returns the last function of the group that it's in.
+fn Bounds.add_searched(self, entered: FunctionId, edit chain: Chain) -> FunctionId {
+  var tally = Tally()
+  var id = @search.count_calls(entered, edit tally)
+  while @exits[id].call is some(call) and @group_of(call.callee) == @group_of(id) {
+    tally.get_or_insert((id, call), 0) += 1
+    id = call.callee
+  }
+
+  for (caller, call), times in tally {
+    chain.push(Frame { size: call.held, times, use: :calling(caller, call) })
+  }
+
+  id
 }
 
 // The shortest series of calls from a function with no bound to one that has a problem itself.

@@ -1,3 +1,4 @@
+import random
 import ./assembler { assemble }
 import ./program { Hints, Limit }
 import ./walk
@@ -85,8 +86,12 @@ test "one limit on a cycle is enough, wherever the cycle is entered" {
   expect frame_sizes(even_and_odd, [("odd", 2)]) == [10, 20, 10, 20, 10]
 }
 
-test "with several limits, each function appears as often as its own allows" {
-  expect frame_sizes(even_and_odd, [("even", 2), ("odd", 3)]).sorted() == [10, 10, 20, 20, 20]
+test "with several limits, a function only appears as often as the others let it" {
+  expect frame_sizes(even_and_odd, [("even", 2), ("odd", 3)]).sorted() == [10, 10, 20, 20]
+}
+
+test "above the ceiling, each function appears as often as its own limit allows" {
+  expect bounds_of(even_and_odd, [("even", 2), ("odd", 200_000)]).of(0) == 2 * 10 + 200_000 * 20
 }
 
 test "a call that several rounds share is listed once, with all of its repeats" {
@@ -96,11 +101,12 @@ test "a call that several rounds share is listed once, with all of its repeats" 
     hub: push 1; call pick; pop 1; ret
     pick: branch out; call a; call b; out: ret
     """
-  var chain = Chain()
-  bounds_of(source, [("a", 3), ("b", 4)]).add_frames(0, edit chain)
 
-  // Six rounds go through hub, and then the exit does.
-  expect chain.frames.filter(frame => frame.size == 8).map(frame => frame.times) == [6, 1]
+  // All the rounds but one go through hub, and then the exit does. Only a search merges the two.
+  (limit, expected): (Limit, List<Int>) = each((4, [7]), (100_000, [100_002, 1]))
+  var chain = Chain()
+  bounds_of(source, [("a", 3), ("b", limit)]).add_frames(0, edit chain)
+  expect chain.frames.filter(frame => frame.size == 8).map(frame => Int(frame.times)) == expected
 }
 
 test "every cycle needs a limit on it" {
@@ -142,4 +148,56 @@ test "the check refuses a bound that's a byte too low, or one that ignores a pro
   }
 
   expect not certificate.check(functions, figures)
+}
+
+// The heaviest chain that goes on from `id`, found by trying every call. `seen` counts the
+// appearances so far of each function that has a limit.
+fn heaviest_chain(
+  functions: [Function],
+  id: FunctionId,
+  take seen: List<Int>,
+  edit known: Map<(FunctionId, List<Int>), Int>,
+) -> Int {
+  if functions[id].limit is not none { seen[id] += 1 }
+  if known.get((id, seen)) is some(bytes) { return bytes }
+
+  var most: Int = functions[id].peak
+  for call in functions[id].calls {
+    if functions[call.callee].limit == seen[call.callee] { continue }
+    most = max(most, call.held + heaviest_chain(functions, call.callee, seen, edit known))
+  }
+
+  known[(id, seen)] = most
+  most
+}
+
+// These have more limits, and higher ones, than the emulator can run.
+test "within the ceiling, every bound is that of the heaviest chain" (seed: u32) {
+  var rng = random.new(seed)
+  count = 2 + rng.below(9)
+  var limits = List<Limit?>(), room = 600
+  for _ in 0..count {
+    limit = 1 + rng.below([2, 12][rng.below(2)])
+    is_limited = limit < room and rng.below(3) > 0
+    limits.push(if is_limited { limit } else { none })
+    if is_limited { room /= limit + 1 }
+  }
+
+  functions = List.filled_by(count, id => {
+    // Only a function with a limit is called from further on, so every cycle has one.
+    calls = List
+      .filled_by(1 + rng.below(4), site => {
+        Call { site, callee: rng.below(count), held: 4 * rng.below(6) }
+      })
+      .filter(call => call.callee > id or limits[call.callee] is not none)
+    Function { entry: 0, peak: 20 + rng.below(40), peak_at: 0, limit: limits[id], calls }
+  })
+
+  bounds = solve(functions)
+  var known = Map<(FunctionId, List<Int>), Int>()
+  for id in 0..count {
+    var chain = Chain()
+    bounds.add_frames(id, edit chain)
+    expect chain.bytes == heaviest_chain(functions, id, List.filled(count, 0), edit known)
+  }
 }

@@ -219,6 +219,24 @@ test "a handler's chain keeps several limits too, and its tail calls count" with
     """)
 }
 
+test "a target that's listed twice is one call, but one in shared code is each caller's own"
+    with scenarios {
+  source = """
+    hub: branch out; call r; out: ret
+    light: reserve 4; jump again
+    heavy: reserve 8
+    again: call hub; halt
+    """
+  hints = "targets 0x4 light heavy light\nlimit light 2\nlimit heavy 1"
+  expect run(source, "task heavy\n{hints}") == printed(0, """
+    task heavy: 40 bytes
+          12  heavy calls hub at 0x000018
+           8  hub calls light at 0x000004 (2 x 4)
+          16  light calls hub at 0x000018 (2 x 8)
+           4  hub is deepest at 0x000000
+    """)
+}
+
 test "a recursion with a size of 1,000,000 gets the real chain" with scenarios {
   expect run(even_and_odd, "task even\nlimit even 499\nlimit odd 999") == printed(0, """
     task even: 14970 bytes
