@@ -33,6 +33,7 @@
 - The code after a call only counts if the callee has a path that returns, even one that the limits rule out. So with `limit f 1`, what comes after f's call of itself still counts.
 - Code that no task or handler can reach is never read, so it can hold anything.
 - A function starts wherever a task, a handler, a `call` or a `tail` goes. A `function` line only names it.
+- Only a recursion that has several limits and gets a bound counts toward the 20,000,000 that one run searches.
 - Tasks are reported in the order of their lines. Of equally heavy handlers, the first is shown.
 - A name is printable ASCII that doesn't start with a digit. If an address has several, the first is printed.
 - A line of the task file ends with LF or CR LF. Any other line break in it is refused, even in a comment, since it could hide a line. Those are a lone CR, a form feed, a vertical tab, U+0085, U+2028 and U+2029. A CR or a form feed at either end is just white space.

@@ -47,7 +47,8 @@ If it has several, you get the heaviest chain that keeps them all at once, from 
 is entered. There's a line for each call that the chain makes, in the order in which it first makes
 them. That takes a search, which has a ceiling. A recursion's *size* is its number of functions,
 multiplied by each of its limits plus one, so three functions with limits of 8 and 100 make
-3 x 9 x 101. It's searched if its size is at most 1,000,000.
+3 x 9 x 101. It's searched if its size is at most 1,000,000. If the sizes of all such recursions add
+up to more than 20,000,000 in one run, the largest are left out until the rest fit.
 
 In one that isn't searched, each function with a limit is charged its heaviest way around as often as
 that limit allows. That bound is safe and its frames add up, but they may not fit together into one

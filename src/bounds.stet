@@ -14,7 +14,7 @@ import graph
 import ./certificate { Figures }
 import ./chain { ByteCount, Chain, Frame }
 import ./program { Call, Function, FunctionId, Problem }
-import ./search { Search, Tally }
+import ./search { Candidate, Search, Tally }
 
 // The heaviest way on from a function: its bytes, and the call that it starts with, if any.
 data Route { bytes: ByteCount = 0, call: Call? = none }
@@ -79,14 +79,22 @@ fn propose(take functions: List<Function>) -> Bounds {
   var order = cycles.order.filter(id => not causes.has(id))
   order.sort_by_int(id => groups.labels[id])
 
+  candidates = order.chunks_by(id => groups.labels[id]).filter_map(members => {
+    Candidate {
+      group: groups.labels[members[0]],
+      size: try search.size_to_search(functions, members),
+    }
+  })
+
+  searched = search.choose(candidates)
   routes = List.filled(functions.size, Route {})
   var bounds = Bounds { functions, groups, causes, rounds: routes, exits: routes }
   for members in order.chunks_by(id => bounds.group_of(id)) {
     for id in members { bounds.find_routes(id) }
-    if search.size_to_search(bounds.functions, members) is none {
-      bounds.add_up_rounds(members)
-    } else {
+    if searched.has(bounds.group_of(members[0])) {
       bounds.search.add(bounds.functions, members, id => bounds.exits[id].bytes)
+    } else {
+      bounds.add_up_rounds(members)
     }
   }
 

@@ -8,10 +8,26 @@ import ./certificate { Round, Table }
 import ./chain { ByteCount }
 import ./program { Call, Function, FunctionId }
 
-// README.md gives this figure.
+// README.md gives these figures, for one recursion and for all those of a run.
 const max_size = 1_000_000
+const max_total_size = 20_000_000
 
-// Returns none for a recursion that isn't to be searched: it has no second limit, or is too large.
+// A recursion that could be searched.
+pub data Candidate { group: u32, size: Size }
+
+// Returns the groups to search. The smallest go first, which leaves out as few as can be.
+pub fn choose(candidates: [Candidate]) -> Set<u32> {
+  var chosen = Set<u32>(), room = max_total_size
+  for candidate in candidates.sorted_by(it => it.size) {
+    if candidate.size > room { break }
+    room -= candidate.size
+    _ = chosen.add(candidate.group)
+  }
+
+  chosen
+}
+
+// Returns none for a recursion that can't be searched: it has no second limit, or is too large.
 pub fn size_to_search(functions: [Function], members: [u32]) -> Size? {
   var size = members.size, limit_count = 0
   for id in members {

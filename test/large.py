@@ -23,7 +23,7 @@ def run(words, tasks):
     return subprocess.run([os.environ["PROGRAM"], "image", "tasks"], capture_output=True, timeout=120)
 
 
-def expect_bound(shape, words, tasks, bound):
+def expect_bound(shape, words, tasks, bound, warnings=0):
     start = time.monotonic()
     result = run(words, tasks)
     print(f"{shape}: {time.monotonic() - start:.1f} s, with writing the image")
@@ -31,6 +31,7 @@ def expect_bound(shape, words, tasks, bound):
     title, *frames = result.stdout.splitlines()
     assert title == b"task 0x000000: %d bytes" % bound, (shape, title)
     assert sum(int(frame.split(None, 1)[0]) for frame in frames) == bound, shape
+    assert result.stdout.count(b"several limits") == warnings, shape
 
 
 def nested_calls(count):
@@ -60,7 +61,35 @@ pick = 16 * count
 words = [op(CALL, 8 * count), op(RET)] * count + nested_calls(2 * count)[2 * count:]
 words += [op(BRANCH, pick + 4 * (count + 1))] + [op(CALL, 8 * i) for i in range(count)] + [op(RET)]
 limits = "".join(f"limit {8 * i:#x} {MAX_LIMIT}\n" for i in range(count))
-expect_bound("shared round", words, "task 0x0\n" + limits, 4 * (count + 2) * count * MAX_LIMIT)
+expect_bound("shared round", words, "task 0x0\n" + limits, 4 * (count + 2) * count * MAX_LIMIT, warnings=1)
+
+# Each of these pairs has a size of 1,000,000, and calls the next. Only twenty can be searched.
+for count, warnings in (20, 0), (21, 1):
+    words, limits = [], ""
+    for pair in range(0, 24 * count, 24):
+        words += [op(BRANCH, pair + 8), op(CALL, pair + 12), op(RET)]
+        words += [op(CALL, pair), op(CALL, pair + 24), op(RET)]
+        limits += f"limit {pair:#x} 499\nlimit {pair + 12:#x} 999\n"
+    bound = 4 * (998 * count + 500 * warnings + 1)
+    expect_bound(f"{count} searches", words + [op(RET)], "task 0x0\n" + limits, bound, warnings)
+
+# The most functions that a search can have.
+count = 250_000
+ring = nested_calls(count - 1) + [op(BRANCH, 8 * count), op(CALL, 0), op(RET)]
+expect_bound("longest search", ring, "task 0x0\nlimit 0x0 1\nlimit 0x8 1", 4 * count)
+
+# The most limits that one can have. Its functions all call each other, from many places.
+count, repeats = 15, 10_000
+length = 4 * (count * repeats + 2)
+words = [word for i in range(count) for word in
+         [op(BRANCH, length * (i + 1) - 4)] + [op(CALL, length * j) for j in range(count)] * repeats + [op(RET)]]
+limits = "".join(f"limit {length * i:#x} 1\n" for i in range(count))
+expect_bound("most limits", words, "task 0x0\n" + limits, 4 * count)
+
+# Each function falls into the next, so it calls all the later ones. The last calls the first.
+count = 2_500
+words = [op(CALL, 4 * (i + 1)) for i in range(count - 1)] + [op(BRANCH, 4 * count + 4), op(CALL, 0), op(RET)]
+expect_bound("most calls", words, "task 0x0\nlimit 0x0 19\nlimit 0x4 19", 4 * count * 19)
 
 # The task calls many functions, which all jump into one long stretch of code.
 count, length = 2_000, 5_000
@@ -98,6 +127,11 @@ callees = hub + 4 * (width + 2)
 words = callers + [op(BRANCH, callees - 4)] + [op(CALL, callees + 8 * i) for i in range(width)]
 words += [op(RET)] + [op(CALL, hub), op(RET)] * width
 expect_answers("a wide recursion", words, f"limit {hub:#x} 2\n", 0, lambda _: "20 bytes")
+
+# The hub's chain has a quarter of a million frames, and just a few lines.
+words = callers + [op(BRANCH, hub + 12), op(CALL, hub), op(CALL, hub + 16), op(RET), op(CALL, hub), op(RET)]
+limits = f"limit {hub:#x} 249999\nlimit {hub + 16:#x} 1\n"
+expect_answers("a long search", words, limits, 0, lambda _: "1000004 bytes")
 
 words = callers + [op(RET)] * width
 handlers = "".join(f"interrupt {hub + 4 * i:#x} 1\n" for i in range(width))
