@@ -145,6 +145,21 @@ expect_answers("an unknown callee", callers + wide_hub, "", 1,
 expect_answers("an unknown handler", [op(RET)] * (2 * count) + wide_hub, f"interrupt {hub:#x} 1\n", 1,
                lambda _: f"unknown, because of {cause}")
 
+
+def expect_too_much(shape, words, hints=""):
+    result = run(words, "task 0x0\n" + hints)
+    assert (result.returncode, result.stdout) == (2, b""), (shape, result.returncode, result.stdout[:200])
+    assert result.stderr == b"stackdepth: too much code to follow\n", (shape, result.stderr)
+
+
+def staggered_calls(count, word=op(WORK)):
+    """A task that calls each word of one stretch of code."""
+    return [op(CALL, 4 * (count + 1 + i)) for i in range(count)] + [op(HALT)] + [word] * count + [op(RET)]
+
+
+expect_bound("6,000 entries", staggered_calls(6_000), "task 0x0", 8)
+expect_too_much("8,000 entries", staggered_calls(8_000))
+
 result = run([op(WORK)] * WORDS, "task 0x0")
 assert result.returncode == 1 and b"0xfffffc in 0x000000: it goes on at" in result.stdout, result
 
