@@ -8,6 +8,9 @@ import ./isa { Address, Image, Target, return_address_size, word_size }
 import ./program { Call, Function, FunctionId, Hints, Problem, ProblemKind, Program }
 import ./trail { Trail, Visit, unvisited, visit_count }
 
+// README.md gives this figure, and says how code is counted.
+const max_code_to_follow = 20_000_000
+
 // A place in a function, and the size of its frame on getting there.
 data Position { function: FunctionId, address: Address, depth: Size }
 
@@ -60,10 +63,30 @@ spec fn can_do(walk: Walk, work: Work) -> Bool {
   is_sound(walk.image, walk.functions.size, visit_count(walk.trail), work)
 }
 
+// Each instruction counts once for every function that got to it, and so does each of its targets.
+spec fn code_followed(image: Image, hints: Hints, trail: Trail) -> Int {
+  range_list(0, trail.first_visits.size).sum(word => {
+    if trail.first_visits[word].depth > 0 { code_at(image, hints, word * word_size) } else { 0 }
+  }) + trail.later_visits.keys().sum(key => code_at(image, hints, key.1))
+}
+
+spec fn code_at(image: Image, hints: Hints, address: Int) -> Int {
+  site = Address.of(address) else return 0
+  instruction = image.fetch(site) else return 0
+  if instruction.is_indirect() and hints.targets.get(site) is some(listed) {
+    1 + listed.size
+  } else {
+    1
+  }
+}
+
 // Returns the functions that can be reached from the entries.
 pub fn find_functions(image: Image, entries: [Address], hints: Hints = Hints {}) -> Program {
   require entries.all(entry => image.has_word(entry))
   claim never panics except [too_many_calls]
+  claim if succeeds {
+    code_followed(image, hints, result.trail) <= max_code_to_follow
+  }
 
   first_visits = List.filled(image.bytes.size / word_size, unvisited)
   var walk = Walk { image, hints, trail: Trail { first_visits } }
