@@ -5,11 +5,6 @@
   that a call is an address and a callee, and gets one line. But two functions of a recursion can
   make the same call with frames of different sizes, and one line would break rule 7. So here each
   of them gets its own.
-- **Do real images have thousands of functions that run into the same code?** Here that code is
-  followed once for each of them, so time and memory can grow with the square of the image's size. A
-  contrived image of 64 KB takes 1.3 GB, and one of 256 KB would take about 20 GB, or crash for lack
-  of it, against rule 6. The alternatives are to refuse an image past some amount of work, or to follow
-  shared code once, which needs a new walk and a new proof.
 
 ## Rules that must always hold
 1. If I give a task the bytes that were reported, it never overflows, whichever path it takes and
@@ -34,6 +29,7 @@
 - Code that no task or handler can reach is never read, so it can hold anything.
 - A function starts wherever a task, a handler, a `call` or a `tail` goes. A `function` line only names it.
 - Only a recursion that has several limits and gets a bound counts toward the 20,000,000 that one run searches.
+- Toward the limit on code to follow, a word that isn't an instruction doesn't count, and a target that's listed twice counts twice.
 - Tasks are reported in the order of their lines. Of equally heavy handlers, the first is shown.
 - A name is printable ASCII that doesn't start with a digit. If an address has several, the first is printed.
 - A line of the task file ends with LF or CR LF. Any other line break in it is refused, even in a comment, since it could hide a line. Those are a lone CR, a form feed, a vertical tab, U+0085, U+2028 and U+2029. A CR or a form feed at either end is just white space.

@@ -66,6 +66,13 @@ there, and ends with a list of the problems that it found and their addresses.
 - A `setsp`, or two paths that meet with different amounts on the stack, as in a loop that pushes.
 - A pop of the return address, or a `ret` or `tail` with anything still on top of it.
 
+## Too much code
+
+Code that several functions run into is followed once for each of them, so there's a limit on the
+total. Each instruction counts once for every function that reaches it, and an indirect one with a
+target list counts once more for each target listed. As soon as the total is more than 20,000,000,
+the command stops with no report, says `too much code to follow` on standard error, and exits with 2.
+
 ## The processor
 
 An image is the raw memory from address 0, up to 16 MiB. An instruction is an aligned, big-endian

@@ -52,8 +52,11 @@ spec fn is_pileup(checked: CheckedBounds, sources: [Interrupt], pileup: Answer) 
 }
 
 pub fn analyze(image: Image, setup: Setup) -> Analysis {
-  claim result.checked.image == image and identical(result.checked.hints, setup.hints)
-  claim result.sources == setup.interrupts
+  claim if succeeds {
+    result.checked.image == image and identical(result.checked.hints, setup.hints)
+  }
+
+  claim if succeeds { result.sources == setup.interrupts }
 
   entries = setup.tasks + setup.interrupts.map(it => it.handler)
   checked = CheckedBounds(image, entries, setup.hints)

@@ -22,7 +22,7 @@ pub type CheckedBounds {
 
 // Bounds every function that can be reached from the entries.
 pub fn CheckedBounds.new(image: Image, entries: [Address], hints: Hints) -> CheckedBounds {
-  claim result.image == image and identical(result.hints, hints)
+  claim if succeeds { result.image == image and identical(result.hints, hints) }
 
   found = walk.find_functions(image, entries, hints)
   solved = bounds.solve(take found.functions)

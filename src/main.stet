@@ -6,6 +6,7 @@ import ./isa { Image }
 import ./machine
 import ./report { Report }
 import ./setup { Setup }
+import ./walk
 
 // Bounds each task's stack use, from a Wren processor's IMAGE and a file of TASKS.
 //
@@ -27,7 +28,13 @@ fn main() -> u8 {
     }
   }
 
-  is_bounded = print_report(image, tasks) catch e { return complain(3, "output was lost: {e}") }
+  is_bounded = print_report(image, tasks) catch e {
+    return match e {
+      walk.TooMuchCode(_) => complain(2, "too much code to follow")
+      io.Error(reason) => complain(3, "output was lost: {reason}")
+    }
+  }
+
   if is_bounded { 0 } else { 1 }
 }
 

@@ -4,12 +4,18 @@
 // The code after a call is only followed once the callee is known to return, because what comes
 // after a call that never returns may be data, or another function. So functions are walked side by
 // side, from a list of work, and nothing here is recursive.
+part workload
+
 import ./isa { Address, Image, Target, return_address_size, word_size }
 import ./program { Call, Function, FunctionId, Hints, Problem, ProblemKind, Program }
 import ./trail { Trail, Visit, unvisited, visit_count }
 
 // README.md gives this figure, and says how code is counted.
 const max_code_to_follow = 20_000_000
+
+// Code is followed again for each function that runs into it, so even a small image can have more
+// than there's memory for.
+pub data TooMuchCode {}
 
 // A place in a function, and the size of its frame on getting there.
 data Position { function: FunctionId, address: Address, depth: Size }
@@ -28,6 +34,10 @@ type Walk {
   work: List<Work> = [],
   trail: Trail,
 
+  // How much more code may be followed. The walk fails as soon as this is negative.
+  room: Int,
+  max_code: ProofOnly<Int>,
+
   // Many paths can run into the same problem, but it's only listed once.
   reported: Set<(FunctionId, Problem)> = Set(),
 }
@@ -42,10 +52,14 @@ type Walk {
     }
   }
 
+  claim @room == @max_code - code_followed(@image, @hints, @trail)
   claim every method {
     @functions.size >= old @functions.size
       and visit_count(@trail) >= visit_count(old @trail)
       and @image == old @image
+      and identical(@hints, old @hints)
+      and @max_code == old @max_code
+      and if succeeds and old @room >= 0 { @room >= 0 }
   }
 
 // The work is for a real function and word. A frame only grows at a first visit, so it can't
@@ -63,33 +77,26 @@ spec fn can_do(walk: Walk, work: Work) -> Bool {
   is_sound(walk.image, walk.functions.size, visit_count(walk.trail), work)
 }
 
-// Each instruction counts once for every function that got to it, and so does each of its targets.
-spec fn code_followed(image: Image, hints: Hints, trail: Trail) -> Int {
-  range_list(0, trail.first_visits.size).sum(word => {
-    if trail.first_visits[word].depth > 0 { code_at(image, hints, word * word_size) } else { 0 }
-  }) + trail.later_visits.keys().sum(key => code_at(image, hints, key.1))
-}
-
-spec fn code_at(image: Image, hints: Hints, address: Int) -> Int {
-  site = Address.of(address) else return 0
-  instruction = image.fetch(site) else return 0
-  if instruction.is_indirect() and hints.targets.get(site) is some(listed) {
-    1 + listed.size
-  } else {
-    1
-  }
-}
-
 // Returns the functions that can be reached from the entries.
-pub fn find_functions(image: Image, entries: [Address], hints: Hints = Hints {}) -> Program {
+pub fn find_functions(
+  image: Image,
+  entries: [Address],
+  hints: Hints = Hints {},
+  max_code: Size = max_code_to_follow,
+) -> Program {
   require entries.all(entry => image.has_word(entry))
   claim never panics except [too_many_calls]
-  claim if succeeds {
-    code_followed(image, hints, result.trail) <= max_code_to_follow
-  }
+  claim if succeeds { code_followed(image, hints, result.trail) <= max_code }
 
   first_visits = List.filled(image.bytes.size / word_size, unvisited)
-  var walk = Walk { image, hints, trail: Trail { first_visits } }
+  var walk = Walk {
+    image,
+    hints,
+    trail: Trail { first_visits },
+    room: max_code,
+    max_code: proof_only(max_code),
+  }
+
   for entry in entries { _ = walk.function_at(entry) }
   while walk.work.pop() is some(next) {
     match next {
@@ -121,11 +128,11 @@ fn Walk.function_at(edit self, entry: Address) -> FunctionId {
 
 // Follows straight-line code until it ends, or joins a path that has been followed.
 fn Walk.follow(edit self, start: Position) {
-  proved require can_do(self, :follow(start))
+  proved require can_do(self, :follow(start)), @room >= 0
 
   var here = start
   while @is_first_visit(here) {
-    invariant can_do(self, :follow(here))
+    invariant can_do(self, :follow(here)) and @room >= 0
 
     instruction = @image.fetch(here.address) else return @report(here, :illegal)
     match instruction {
@@ -157,8 +164,8 @@ fn Walk.follow(edit self, start: Position) {
 
 // Records a visit. If it's not the first, it has to find the stack as the first one did.
 fn Walk.is_first_visit(edit self, here: Position) -> Bool {
-  proved require can_do(self, :follow(here))
-  claim if result { visit_count(@trail) > visit_count(old @trail) }
+  proved require can_do(self, :follow(here)), @room >= 0
+  claim if succeeds and result { visit_count(@trail) > visit_count(old @trail) }
 
   visit = Visit {
     function: u32(here.function),
@@ -166,9 +173,25 @@ fn Walk.is_first_visit(edit self, here: Position) -> Bool {
     depth: here.depth,
   }
 
-  earlier = @trail.record(here.address, visit) else return true
-  if earlier.depth != here.depth { @report(here, :uneven_depth) }
-  false
+  spec before = @trail
+  if @trail.record(here.address, visit) is some(earlier) {
+    if earlier.depth != here.depth { @report(here, :uneven_depth) }
+    return false
+  }
+
+  spec word = here.address / word_size
+  prove code_followed(@image, @hints, @trail)
+      == code_followed(@image, @hints, before) + code_at(@image, @hints, here.address) by {
+    if before.first_visits[word].depth == 0 {
+      one_more_first_visit(
+        @image, @hints, before.first_visits, @trail.first_visits, word, before.first_visits.size,
+      )
+    }
+  }
+
+  @room -= amount_of_code(@image, @hints, here.address)
+  if @room < 0 { fail TooMuchCode {} }
+  true
 }
 
 // That many would take 96 GiB.

@@ -1,4 +1,7 @@
+import random
 import ./assembler { assemble }
+import ./samples { random_code }
+import ./setup
 
 // The first function starts at address 0.
 fn functions_of(source: Str) -> List<Function> {
@@ -75,4 +78,48 @@ test "an indirect call returns if any of its targets does" {
     hints.targets[0] = targets.map(it => Address(it))
     expect find_functions(image, [0], hints).functions[0].peak == peak
   }
+}
+
+// Checks that the image is walked if just this much code is allowed, and refused with any less.
+fn expect_amount(image: Image, entries: [Address], hints: Hints, amount: Size) {
+  _ = find_functions(image, entries, hints, amount)
+  if amount > 0 {
+    expect find_functions(image, entries, hints, amount - 1) fails TooMuchCode {}
+  }
+}
+
+test "an instruction counts once for each function that reaches it, and other words don't count" {
+  (source, amount): (Str, Size) = each(
+    ("top: branch top; branch out; work; out: ret; work", 4),
+    ("call f; call g; call f; halt; f: work; g: work; ret", 4 + 3 + 2),
+    ("call f; work; f: halt", 2),
+    ("call r; word 0", 1),
+  )
+  expect_amount(assemble(source).image, [0, 0], Hints {}, amount)
+}
+
+test "each listed target counts for each function, even if it's repeated or can't be followed" {
+  source = "call f; f: {each("call r", "jump r", "tail r")}; halt"
+  var hints = Hints {}
+  hints.targets[4] = [8, 8, 8]
+  expect_amount(assemble(source).image, [0], hints, 1 + (1 + 3) + 1)
+  expect_amount(assemble("push 1; tail r; halt").image, [0, 4], hints, (1 + 4) + 4 + 1)
+}
+
+test "any code is refused just when there's more of it than is allowed" (seed: u32) {
+  var rng = random.new(seed)
+  firmware = random_code(edit rng).build()
+  image = Image { bytes: firmware.machine.memory }
+  given = setup.parse(firmware.task_file, image)
+  found = find_functions(image, given.tasks, given.hints)
+
+  var amount = 0
+  for id in 0..found.functions.size {
+    for address in 0..image.bytes.size by 4 {
+      if found.trail.visit(u32(id), address) is none { continue }
+      amount += 1 + (firmware.machine.targets.get(address)?.size else 0)
+    }
+  }
+
+  expect_amount(image, given.tasks, given.hints, amount)
 }

@@ -1,37 +1,8 @@
 #!/usr/bin/env python3
 """Runs the built program, $PROGRAM, on the largest images, in shapes that strain each step."""
-import os
-import struct
-import subprocess
-import time
+from images import BRANCH, CALL, HALT, JUMP, RELEASE, RESERVE, RET, WORDS, WORK, expect_bound, op, run
 
-WORDS = 1 << 22
-HALT, RET, WORK, RESERVE, RELEASE = 0x01, 0x02, 0x10, 0x22, 0x23
-JUMP, BRANCH, CALL, TAIL = 0x30, 0x31, 0x32, 0x33
 MAX_LIMIT = 2**32 - 1
-
-
-def op(opcode, operand=0):
-    return opcode << 24 | operand
-
-
-def run(words, tasks):
-    with open("image", "wb") as image:
-        image.write(struct.pack(f">{len(words)}I", *words))
-    with open("tasks", "w") as file:
-        file.write(tasks)
-    return subprocess.run([os.environ["PROGRAM"], "image", "tasks"], capture_output=True, timeout=120)
-
-
-def expect_bound(shape, words, tasks, bound, warnings=0):
-    start = time.monotonic()
-    result = run(words, tasks)
-    print(f"{shape}: {time.monotonic() - start:.1f} s, with writing the image")
-    assert result.returncode == 0, (shape, result.returncode, result.stderr)
-    title, *frames = result.stdout.splitlines()
-    assert title == b"task 0x000000: %d bytes" % bound, (shape, title)
-    assert sum(int(frame.split(None, 1)[0]) for frame in frames) == bound, shape
-    assert result.stdout.count(b"several limits") == warnings, shape
 
 
 def nested_calls(count):
@@ -144,21 +115,6 @@ expect_answers("an unknown callee", callers + wide_hub, "", 1,
                lambda task: f"unknown, because of {task:#08x} > {cause}")
 expect_answers("an unknown handler", [op(RET)] * (2 * count) + wide_hub, f"interrupt {hub:#x} 1\n", 1,
                lambda _: f"unknown, because of {cause}")
-
-
-def expect_too_much(shape, words, hints=""):
-    result = run(words, "task 0x0\n" + hints)
-    assert (result.returncode, result.stdout) == (2, b""), (shape, result.returncode, result.stdout[:200])
-    assert result.stderr == b"stackdepth: too much code to follow\n", (shape, result.stderr)
-
-
-def staggered_calls(count, word=op(WORK)):
-    """A task that calls each word of one stretch of code."""
-    return [op(CALL, 4 * (count + 1 + i)) for i in range(count)] + [op(HALT)] + [word] * count + [op(RET)]
-
-
-expect_bound("6,000 entries", staggered_calls(6_000), "task 0x0", 8)
-expect_too_much("8,000 entries", staggered_calls(8_000))
 
 result = run([op(WORK)] * WORDS, "task 0x0")
 assert result.returncode == 1 and b"0xfffffc in 0x000000: it goes on at" in result.stdout, result
