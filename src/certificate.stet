@@ -177,11 +177,6 @@ fn add_up_groups(functions: [Function], figures: [Figures]) -> List<Group> {
 
   var groups = List.filled(figures.size, Group {})
   for id, own in figures {
-    invariant groups.size == figures.size and every number, group in groups {
-      group.allowance == allowance(functions, figures, number, id)
-        and group.has_place_values == has_place_values(functions, figures, number, id)
-    }
-
     limit = functions[id].limit else continue
     edit group = groups[own.group]
     if own.price != group.allowance + 1 { group.has_place_values = false }

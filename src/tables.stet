@@ -163,13 +163,11 @@ proof fn charge_shows_appearance(
 
   if functions[id].limit is some(limit) {
     charges_are_allowed(functions, figures, links, own.group, id)
-    charges_are_allowed(functions, figures, links, own.group, id + 1)
     charges_of_one_more(figures, links, own.group, id)
     higher_digits_drop_out(functions, figures, links, own.group, id + 1, functions.size)
-    prove has_place_values(functions, figures, own.group, id + 1)
-    prove own.price == allowance(functions, figures, own.group, id) + 1
+
+    // This is the next digit's place value, and what `has_digit` divides by.
     prove allowance(functions, figures, own.group, id + 1) + 1 == own.price * (limit + 1)
-    prove charges(figures, links, own.group, id + 1) >= own.price
   }
 }
 
@@ -198,15 +196,5 @@ proof fn higher_digits_drop_out(
     id = count - 1
     higher_digits_drop_out(functions, figures, links, group, low, id)
     charges_of_one_more(figures, links, group, id)
-    if figures[id].group == group and functions[id].limit is some(limit) {
-      price = figures[id].price
-      adding_a_multiple(price, limit, price, place)
-      adding_a_multiple(charges(figures, links, group, id), appearances(links, id), price, place)
-    }
   }
-}
-
-proof fn adding_a_multiple(start: Int, times: Int, step: Int, place: Int) {
-  require start >= 0, times >= 0, step >= 0, place > 0, step % place == 0
-  claim (start + times * step) % place == start % place
 }

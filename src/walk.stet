@@ -52,6 +52,7 @@ type Walk {
     }
   }
 
+  // The room that's left agrees with the trail, so no visit goes uncounted.
   claim @room == @max_code - code_followed(@image, @hints, @trail)
   claim every method {
     @functions.size >= old @functions.size
