@@ -110,7 +110,8 @@ failed, the command would stop with a panic and print no number for that task. T
 is only tested.
 - A task's number is enough for it on every path that keeps to the limits and target lists, with any
   nesting of handlers on top, each at any point of its own code. The model takes it as given that a
-  handler which has returned leaves the stack as it found it.
+  handler which has returned leaves the stack as it found it. This holds however many limits a
+  recursion has, and whether or not it's searched.
 - If a task gets a number, neither it nor a handler can reach a word that isn't an instruction, a bad
   destination, a `setsp`, an indirect call or jump with no target list, or a `ret`, `tail` or pop that
   mistreats the return address.
@@ -127,6 +128,8 @@ The walk's check also refuses a function that's listed twice.
 - The decoder reads every word as the table above says.
 - Reading the task file's text always ends, and never panics. That it reads the right things is only
   tested.
+- A walk that isn't refused has followed no more code than it was allowed, counted as above. That the
+  command allows 20,000,000, refuses nothing within that and stops at once are only tested.
 - No image makes the decoder, the walk or the walk's check panic, unless one function has 2^32 calls.
   That the walk is only given entries inside the image is only tested, and so is that the solver and
   the report don't panic. No proof covers running out of memory.
@@ -137,9 +140,13 @@ The walk's check also refuses a function that's listed twice.
   exactly if there are no limits. With limits it does so if the chain has no warning, and each call
   can be skipped without skipping any other code. A well-formed program is unknown exactly when it can
   reach a cycle with no limit.
-- The emulator confirms each printed frame's size, address and callee. Each frame follows from the one
-  above, except in a recursion that the chain warns of. A function has at most three frames in the
-  chain of a task or a handler, whatever the limits.
+- The emulator confirms each printed frame's size, address and callee. The frames form one call chain
+  that keeps the limits, except in a recursion that the chain warns of, which has to be above the
+  ceiling. In one that's searched, each call has one line, in an order in which a chain first makes
+  them. In any other, a function has at most three lines in the chain of a task or a handler.
+- With more limits than the emulator can run, a bound within the ceiling is that of a plain search of
+  every call. Adding a limit never raises a bound, unless the new report warns. Both ceilings are
+  tried from each side.
 - A task that's unknown for lack of a limit is given a shortest series of calls to a cycle.
 - src/machine.stet follows the emulator down random paths, without interrupts.
 - Images of raw bytes, and damaged images and task files, get answers or a reason. However a line of
@@ -148,6 +155,7 @@ The walk's check also refuses a function that's listed twice.
   though 2^80 paths or 100,000 tasks lead to it, whether or not it has a bound.
 - Full images of 16 MiB. On four cores, one with 130,000 functions took 0.25 s and 150 MB, of which
   the walk's check costs 0.07 s and 40 MB. The worst of test/large.py, a cycle through two million
-  functions, took 2 to 3 s and 1.3 GB. Time and memory grow with the total size of the functions, so
-  code that many of them run into is paid for in each. An image of just 64 KB, with 8,000 entries into
-  one stretch of code, took 4 s and 1.3 GB.
+  functions, took 2 to 3 s and 1.3 GB.
+- Searches and shared code at their limits. Twenty searches with a size of 1,000,000 took 0.5 s and
+  330 MB. Following 20,000,000 of shared code, to an answer or a refusal, took 3 to 4 s and 0.9 GB if
+  it was all `work`. The worst that was tried, with a problem at every instruction, took 9 s and 1.9 GB.
