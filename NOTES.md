@@ -1,30 +1,34 @@
 # Notes
 
 ## Open questions
-- **Is a call in shared code one call, or one for each function that runs into it?** The owner says
-  that a call is an address and a callee, and gets one line. But two functions of a recursion can
-  make the same call with frames of different sizes, and one line would break rule 7. So here each
-  of them gets its own.
+- **Can a context switch let a handler be interrupted at its own priority, or a lower one?** `assume`
+  only speaks of bytes, so here a handler keeps its priority until it returns, even inside an assumed
+  function. A kernel that switches tasks while a handler's frames are still on an interrupt stack, and
+  then takes more interrupts on top of them, can need more than is reported.
 
 ## Rules that must always hold
-1. If I give a task the bytes that were reported, it never overflows, whichever path it takes and
-   whenever interrupts come. I can be as sure of that with several limits as with one.
-2. I'm never given a number that rests on a guess. Recursion without a limit, an indirect call without
-   a target list, or code that can't be followed makes the answer unknown.
-3. The frames in the printed chain add up exactly to the bound.
-4. I don't pay for stack that can't be used: a tail call gives up its frame, and two handlers of the
-   same priority are never counted together.
+1. If what I've stated is true, and every stack has its reported bytes, none overflows, whichever path
+   is taken and whenever interrupts come. I can be as sure of that with several limits as with one,
+   and with assumed functions and interrupt stacks as without.
+2. I'm never given a number that rests on a guess. Outside a function that I've assumed, recursion
+   without a limit, an indirect call without a target list, or code that can't be followed makes the
+   answer unknown.
+3. Each block's frames add up exactly to its bound.
+4. I don't pay for stack that can't be used: a tail call gives up its frame, two handlers of the same
+   priority are never counted together, and no stack pays for bytes that can only go on another.
 5. Each function is analyzed once, however many paths lead to it.
 6. A damaged image or task file gets a reason, and not a crash.
 7. Unless a report warns, the frames of its task, and of each handler, can be ordered as one call
    chain that keeps every limit.
 8. Adding a limit never raises a bound, unless the new report warns.
+9. Exit 0 means that every size I gave is enough.
 
 ## Other rules
 - Paths that meet with different amounts on the stack make the answer unknown, even where there's a bound, as in `branch a; reserve 4; a: halt`.
 - A cycle of tail calls needs a limit, though it uses no stack. A plain jump is a loop, and needs none.
 - A limit counts appearances that left by a tail call, though their frames are gone.
-- Handlers run on the stack of the task that they interrupt, so every task pays for the whole pileup.
+- Two functions that share a call each keep their own line.
+- Handlers below every interrupt stack run on the stack of the task that they interrupt, so every task pays for their whole pileup.
 - The code after a call only counts if the callee has a path that returns, even one that the limits rule out. So with `limit f 1`, what comes after f's call of itself still counts.
 - Code that no task or handler can reach is never read, so it can hold anything.
 - A function starts wherever a task, a handler, a `call` or a `tail` goes. A `function` line only names it.
@@ -35,4 +39,7 @@
 - A line of the task file ends with LF or CR LF. Any other line break in it is refused, even in a comment, since it could hide a line. Those are a lone CR, a form feed, a vertical tab, U+0085, U+2028 and U+2029. A CR or a form feed at either end is just white space.
 - Several `targets` lines for one instruction add up. One for an instruction that isn't indirect is refused, and so is an empty one.
 - A limit is from 1 to 2^32 - 1. A second one for the same function is refused, and one on a function that isn't recursive changes nothing.
+- An assumed function has to start at a word of the image, like any other, though that word can hold anything. An `assume` for a function that nothing enters changes nothing, and nor does a limit on an assumed one.
+- A task that's listed twice has two blocks, so its one size gets two lines.
+- A name that a stack and a function share is refused at the stack's line, whichever comes first.
 - If the reader of the output goes away, the command ends quietly with 141.
