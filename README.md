@@ -33,9 +33,15 @@ the output couldn't be written.
 | `interrupt FUNCTION PRIORITY` | A handler, with a priority from 1 to 255. |
 | `targets ADDRESS TARGET...` | Everywhere that the indirect call or jump at ADDRESS can go. |
 | `limit FUNCTION COUNT` | The function appears at most COUNT times in one call chain, even counting the times that it left by a tail call. A task and each handler count separately. |
+| `assume FUNCTION BYTES` | The function uses at most BYTES of its caller's stack, including its return address and whatever it calls, and it may return. |
 
-An address is written as `0x1a0`, and a FUNCTION or a TARGET is a name or an address. Lines can be in
-any order, and `#` starts a comment. Target lists and limits are taken on trust.
+An address is written as `0x1a0`, and a FUNCTION or a TARGET is a name or an address. BYTES is a
+decimal number from 4 to 2^32 - 1. Lines can be in any order, and `#` starts a comment. Target lists,
+limits and assumptions are taken on trust.
+
+An assumed function can be a task, a handler, or the callee of any call or tail call. Entering it
+reads none of its code, so it has no problems, joins no recursion and adds no code to follow. Another
+function that jumps or runs into that code is still followed.
 
 ## Recursion
 

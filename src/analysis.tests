@@ -6,8 +6,9 @@ import ./audit { expect_real_chain }
 import ./main
 import ./printout { Answer, read_answers }
 import ./samples {
-  Firmware, Sample, random_bytes, random_code, random_functions, random_large_recursion,
-  random_priorities, random_recursions, random_small_recursion, random_tasks,
+  Firmware, Sample, random_bytes, random_code, random_functions, random_kernel,
+  random_large_recursion, random_priorities, random_recursions, random_small_recursion,
+  random_tasks,
 }
 
 const programs_per_seed = 10
@@ -175,6 +176,18 @@ test "an image of raw bytes gets a bound that holds, or a list of problems" (see
   var rng = random.new(seed)
   for _ in 0..programs_per_seed {
     firmware = random_bytes(edit rng)
+    for answer in bounds_and_truths(firmware) {
+      Outcome { bound, truth, .. } = answer else continue
+      expect if firmware.machine.limits.is_empty() { bound == truth } else { bound >= truth }
+    }
+  }
+}
+
+test "firmware under a kernel gets the emulator's answer" (seed: u32) with scenarios {
+  set_time_limit(120s)
+  var rng = random.new(seed)
+  for _ in 0..3 {
+    firmware = random_kernel(edit rng)
     for answer in bounds_and_truths(firmware) {
       Outcome { bound, truth, .. } = answer else continue
       expect if firmware.machine.limits.is_empty() { bound == truth } else { bound >= truth }

@@ -26,7 +26,7 @@ fn expect_real_calls(machine: Machine, entry: Int, lines: [Line]) {
     expect frames.filter(line => line.function == function).sum(line => line.times) <= limit
   }
 
-  expect lines.find_where(line => line.action is :is_deepest(_)) == lines.size - 1
+  expect lines.find_where(line => line.action is :is_deepest(_) | :is_assumed) == lines.size - 1
 
   // The chain goes through one recursion after another, and never comes back to one.
   var expected = entry, start = 0
@@ -105,6 +105,9 @@ fn next_function(line: Line) -> Int {
 // Whether the function can get to the line's address, and do what it says with a frame of its size.
 fn is_true(machine: Machine, line: Line) -> Bool {
   if line.action is :warns_of_limits { return line.size == 0 }
+  if machine.assumed.get(line.function) is some(bytes) {
+    return line.action is :is_assumed and line.size == bytes
+  }
 
   own = [line.function]
   with_room_to_return(machine).states_from(line.function).any(state => {
@@ -114,7 +117,7 @@ fn is_true(machine: Machine, line: Line) -> Bool {
       :tail_calls(site, callee) =>
         state.pc == site and line.size == 0 and enters(machine, state, callee, 0)
       :is_deepest(site) => state.pc == site and makes_frame(machine, state, line.size)
-      :is_entered(_) | :warns_of_limits => false
+      :is_assumed | :is_entered(_) | :warns_of_limits => false
     }
   })
 }

@@ -53,12 +53,16 @@ inline fn all_pass(count: Size, passes: pure fn(Int) -> Bool) -> Bool {
 }
 
 // The function is the only one that starts at its address, has the limit that it was given, and was
-// walked from its start.
+// walked from its start. If it's assumed, it has to return and be charged in full instead.
 fn Findings.covers_entry(self, id: FunctionId) -> Bool {
   function = @functions.get(id) else return false
   @ids.get(function.entry) == id
     and function.limit == @hints.limits.get(function.entry)
-    and @reaches(id, function.entry, return_address_size)
+    and if @hints.assumed.get(function.entry) is some(bytes) {
+      function.peak >= bytes and @returns(id)
+    } else {
+      @reaches(id, function.entry, return_address_size)
+    }
 }
 
 // A function with a problem gets no bound, so nothing more is asked of it.

@@ -95,3 +95,17 @@ test "the check notices a function that was listed twice" {
   program.functions.push(program.functions[each(0..4)])
   expect not passes(program)
 }
+
+test "the check notices an assumption that's charged too little, doesn't return or wasn't made" {
+  var hints = example_hints()
+  hints.assumed[0] = 40
+  var program = walk.find_functions(assemble(source).image, [0], hints)
+  expect passes(program, hints)
+  match each(0..3) {
+    0 => program.functions[0].peak -= 1
+    1 => program.trail.returns[0] = false
+    else => hints.assumed.clear()
+  }
+
+  expect not passes(program, hints)
+}

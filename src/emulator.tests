@@ -9,6 +9,7 @@ pub data Machine {
   handlers: List<(Int, Int)> = [],  // each one's address and priority
   targets: Map<Int, List<Int>> = Map(),
   limits: Map<Int, Int> = Map(),
+  assumed: Map<Int, Int> = Map(),
 }
 
 // The program did something after which anything could happen.
@@ -61,6 +62,12 @@ fn Machine.is_within_limits(self, state: State) -> Bool {
 // The states that can come next.
 pub fn Machine.step(self, state: State) -> List<State> fails Fault {
   fault = Fault { address: state.pc }
+  if @assumed.get(state.chain[state.chain.size - 1]) is some(bytes) {
+    // It returns, or takes all that it may. That's counted from below its return address.
+    top = state.saved.last() else fail fault
+    return [returned(state, top), State { ..state, used: top.used - 4 + bytes }]
+  }
+
   if state.pc % 4 != 0 or state.pc + 4 > @memory.size { fail fault }
   opcode = @memory[state.pc]
   operand =
@@ -79,7 +86,7 @@ pub fn Machine.step(self, state: State) -> List<State> fails Fault {
     0x02 => {
       top = state.saved.last() else fail fault
       if top.used != state.used { fail fault }
-      [State { ..popped(state, 4), pc: top.address, chain: copy state.chain[..top.chain_size] }]
+      [returned(state, top)]
     }
     0x10..=0x1f => [next]
     0x20 => [State { ..next, used: state.used + register_bytes }]
@@ -104,6 +111,14 @@ table operand_limit(opcode: u8) -> Int {
   0x20..=0x23         => 0x1_0000
   0x24 or 0x40..=0x43 => 16
   else                => 0x100_0000
+}
+
+fn returned(state: State, top: Saved) -> State {
+  State {
+    ..popped(State { ..state, used: top.used }, 4),
+    pc: top.address,
+    chain: copy state.chain[..top.chain_size],
+  }
 }
 
 // A return address that's been popped is lost, since an interrupt can overwrite it.

@@ -1,7 +1,7 @@
 // How the Wren runs, from README.md. The claims about stack use are stated in these terms, and the
 // command never runs any of it.
 import ./isa { Address, Image, Instruction, Target }
-import ./program { Hints }
+import ./program { Hints, StatedBytes }
 import ./setup { Interrupt }
 
 // One entry into a function. `frame` is what it has on the stack, including its return address, and
@@ -22,10 +22,27 @@ pub spec fn run(image: Image, hints: Hints, entry: Int, choices: [Size]) -> Stat
 
 pub spec fn step(image: Image, hints: Hints, state: State, choice: Size) -> State {
   match state.status {
-    :running => execute(image, hints, state, choice)
+    :running => if assumption(hints, state.current.entry) is some(bytes) {
+      act_as_assumed(state, bytes, choice)
+    } else {
+      execute(image, hints, state, choice)
+    }
     :returning => back_in_caller(state)
     :stopped | :gone_wrong => state
   }
+}
+
+pub spec fn assumption(hints: Hints, entry: Int) -> StatedBytes? {
+  address = Address.of(entry) else return none
+  hints.assumed.get(address)
+}
+
+// An assumed function returns, or goes on with any amount of stack that it's allowed. Its frame
+// stands for those of its callees too.
+pub spec fn act_as_assumed(state: State, bytes: Int, choice: Size) -> State {
+  pc = state.current.pc
+  if choice == 0 { return State { ..moved(state, pc, 0), status: :returning } }
+  moved(state, pc, min(choice, bytes))
 }
 
 pub spec fn execute(image: Image, hints: Hints, state: State, choice: Size) -> State {

@@ -2,7 +2,7 @@
 // emulator, which shares nothing with it.
 import random
 import ./emulator
-import ./samples { Firmware, random_bytes, random_code, random_functions }
+import ./samples { Firmware, random_bytes, random_code, random_functions, random_kernel }
 import ./setup
 
 const most_steps = 40
@@ -25,9 +25,10 @@ fn random_path(seed: u32) -> Route {
   tested claim succeeds and ends_alike(result)
 
   var rng = random.new(seed)
-  firmware: Firmware = match rng.below(3) {
+  firmware: Firmware = match rng.below(4) {
     0 => random_bytes(edit rng)
     1 => random_code(edit rng).build()
+    2 => random_kernel(edit rng)
     else => samples.Sample { ..random_functions(edit rng, 3).0, tasks: ["f0"] }.build()
   }
 
@@ -45,8 +46,11 @@ fn random_path(seed: u32) -> Route {
     choice = rng.below(ways.size)
     if ways[choice].pc == emulator.finished { break }
 
+    // An assumed function that doesn't return is asked for more than it may take.
+    is_assumed = firmware.machine.assumed.has(state.chain[state.chain.size - 1])
+    path.choices.push(if is_assumed and choice > 0 { 1 << 32 } else { choice })
+
     // The description takes a step for the `ret`, and then one for each function that it leaves.
-    path.choices.push(choice)
     path.choices.grow_by(max(state.chain.size - ways[choice].chain.size, 0), 0)
     state = ways[choice]
   }

@@ -270,6 +270,76 @@ test "a cycle of tail calls is unknown, and so are paths that meet unevenly" wit
     """)
 }
 
+const kernel = """
+  control: reserve 8; again: call parse; call yield; jump again
+  idle: call yield; jump idle
+  parse: reserve 60; release 60; ret
+  yield: push 7; setsp r; pop 7; ret
+  uart: reserve 16; call parse; release 16; ret
+  adc: reserve 24; release 24; ret
+  tick: tail yield
+  fault: reserve 8; halt
+  boot: jump yield
+  """
+
+test "a context switch that's assumed is one frame" with scenarios {
+  expect run(kernel, "task control\ntask idle\nassume yield 36") == printed(0, """
+    task control: 76 bytes
+          12  control calls parse at 0x000004
+          64  parse is deepest at 0x000018
+
+    task idle: 40 bytes
+           4  idle calls yield at 0x000010
+          36  yield is assumed
+    """)
+}
+
+test "a task, a handler or any callee can be assumed, and then joins no recursion" with scenarios {
+  source = """
+    main: call yield; call r; halt
+    walk: reserve 12; call visit; release 12; ret
+    visit: reserve 100; branch out; call walk; out: release 100; ret
+    yield: setsp r
+    rom: word 0
+    """
+  tasks = "task main\ntask rom\ninterrupt yield 1\ntargets 0x4 rom walk"
+  hints = "assume visit 500\nassume yield 4\nassume 0x34 48\n{each("", "limit visit 3")}"
+  expect run(source, "{tasks}\n{hints}") == printed(0, """
+    task main: 544 bytes
+           4  main calls walk at 0x000004
+          16  walk calls visit at 0x000010
+         500  visit is assumed
+          20  interrupt at priority 1 enters yield
+           4  yield is assumed
+
+    task rom: 72 bytes
+          48  rom is assumed
+          20  interrupt at priority 1 enters yield
+           4  yield is assumed
+    """)
+}
+
+test "an assumed function may return, even if its code doesn't" with scenarios {
+  source = "main: call {each("stop", "thunk")}; reserve 50; halt; thunk: tail stop; stop: halt"
+  expect run(source, "task main\nassume stop 8") == printed(0, """
+    task main: 54 bytes
+          54  main is deepest at 0x000004
+    """)
+}
+
+test "a jump into an assumed function's code is followed" with scenarios {
+  expect run(kernel, "task boot\ntask tick\nassume yield 36") == printed(1, """
+    task boot: unknown, because of boot
+
+    task tick: 36 bytes
+           0  tick tail-calls yield at 0x000050
+          36  yield is assumed
+
+    problems:
+      0x000028 in boot: the stack pointer is set from a register
+    """)
+}
+
 test "a mistake in the task file is reported with its line" with scenarios {
   expect run("main: halt", "\ntask mian") == refused("tasks:2: no function is named mian")
 }

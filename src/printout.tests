@@ -11,6 +11,7 @@ pub type Action =
   | calls(site: Int, callee: Int)
   | tail_calls(site: Int, callee: Int)
   | is_deepest(site: Int)
+  | is_assumed
   | is_entered(priority: Int)
   | warns_of_limits
 
@@ -68,6 +69,7 @@ fn read_line(firmware: Firmware, line: Str) -> Line {
     [caller, "tail-calls", callee, "at", site] =>
       (caller, :tail_calls(address_of(firmware, site), address_of(firmware, callee)))
     [function, "is", "deepest", "at", site] => (function, :is_deepest(address_of(firmware, site)))
+    [function, "is", "assumed"] => (function, :is_assumed)
     ["interrupt", "at", "priority", level, "enters", handler] =>
       (handler, :is_entered(number(level)))
     [function, "enters", "a", "recursion", "with", "several", "limits,", ..] =>

@@ -1,5 +1,5 @@
 // What the machine code says about each function: how deep its own frame gets, and what it calls.
-import ./isa { Address }
+import ./isa { Address, return_address_size }
 import ./trail { Trail }
 
 // A position in a list of functions.
@@ -9,16 +9,23 @@ pub type FunctionId = Size
 pub const max_limit = 0xffff_ffff
 pub type Limit = Int where 1 <= it <= max_limit
 
+// An amount of stack that the engineer states. It has room for a return address at least.
+pub const max_stated_bytes = 0xffff_ffff
+pub type StatedBytes = Int where return_address_size <= it <= max_stated_bytes
+
 // What the engineer says about the code, which is taken on trust.
 pub data Hints {
   // Where each indirect call or jump can go. No list is empty.
   targets: Map<Address, List<Address>> = Map(),
   limits: Map<Address, Limit> = Map(),
+
+  // The most that each of these functions uses, with all that it calls. Any of them may return.
+  assumed: Map<Address, StatedBytes> = Map(),
 }
 
 pub data Program { functions: List<Function>, ids: Map<Address, FunctionId>, trail: Trail }
 
-// A frame's size includes its return address.
+// A frame's size includes its return address. An assumed function is one frame, with no calls.
 pub data Function {
   entry: Address,
   peak: Size,        // the largest that its frame gets

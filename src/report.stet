@@ -33,6 +33,7 @@ fn Report.describe(self, frame: Frame) -> Text {
       verb = if call.held == 0 { "tail-calls" } else { "calls" }
       "{@name(id)} {verb} {@name(call.callee)} at {address_text(call.site)}"
     }
+    :at_peak(id) if @setup.hints.assumed.has(@functions[id].entry) => "{@name(id)} is assumed"
     :at_peak(id) => "{@name(id)} is deepest at {address_text(@functions[id].peak_at)}"
     :entering_handler(id, priority) => "interrupt at priority {priority} enters {@name(id)}"
     :warning_of_limits(id) =>

@@ -118,7 +118,8 @@ spec fn is_on_trail(found: Findings, is_known: [Bool], start: Int, state: State)
     and lead_to(found, is_known, start, state.callers, current.entry)
     and 0 <= current.frame <= found.functions[id].peak
     and match state.status {
-      :running => was_visited(found, id, current.pc, current.frame)
+      :running => machine.assumption(found.hints, current.entry) is not none
+        or was_visited(found, id, current.pc, current.frame)
       :returning => found.returns(id)
       :stopped => true
       :gone_wrong => false
@@ -136,7 +137,11 @@ proof fn run_stays_on_trail(found: Findings, is_known: [Bool], start: Int, choic
     run_stays_on_trail(found, is_known, start, earlier)
     state = machine.run(found.image, found.hints, start, earlier)
     if state.status is :running {
-      instruction_stays_on_trail(found, is_known, start, state, choice)
+      if machine.assumption(found.hints, state.current.entry) is none {
+        instruction_stays_on_trail(found, is_known, start, state, choice)
+      } else {
+        assumption_stays_on_trail(found, is_known, start, state, choice)
+      }
     }
 
     if state.status is :returning { return_stays_on_trail(found, is_known, start, state) }
@@ -152,6 +157,7 @@ proof fn instruction_stays_on_trail(
 ) {
   require is_covered(found), is_closed(found.functions, is_known)
   require is_on_trail(found, is_known, start, state), state.status is :running
+  require machine.assumption(found.hints, state.current.entry) is none
   claim is_on_trail(
     found,
     is_known,
@@ -162,6 +168,19 @@ proof fn instruction_stays_on_trail(
   (id, site) = (id_at(found, state.current.entry), Address(state.current.pc))
   machine.decoder_follows_the_table(found.image, site)
   prove found.trail.visit(u32(id), site) is some(visit) and found.covers_visit(id, site, visit)
+}
+
+proof fn assumption_stays_on_trail(
+  found: Findings,
+  is_known: [Bool],
+  start: Int,
+  state: State,
+  choice: Size,
+) {
+  require is_covered(found), is_on_trail(found, is_known, start, state), state.status is :running
+  claim if machine.assumption(found.hints, state.current.entry) is some(bytes) {
+    is_on_trail(found, is_known, start, machine.act_as_assumed(state, bytes, choice))
+  }
 }
 
 proof fn return_stays_on_trail(found: Findings, is_known: [Bool], start: Int, state: State) {

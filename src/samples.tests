@@ -51,6 +51,36 @@ pub fn Sample.build(self) -> Firmware {
   built
 }
 
+// Firmware of any kind that the emulator can run, with more handlers and the lines for a kernel.
+pub fn random_kernel(edit rng: Rng) -> Firmware {
+  var firmware = match rng.below(4) {
+    0 => random_bytes(edit rng)
+    1 => random_code(edit rng).build()
+    2 => random_recursions(edit rng).build()
+    else => Sample { ..random_functions(edit rng, 4).0, tasks: ["f0", "f1"] }.build()
+  }
+
+  entries = firmware.tasks + firmware.names.filter_map((name, address) => {
+    if name.starts_with("site") or name.starts_with("skip") { none } else { address }
+  })
+
+  for entry in Set.of(entries) {
+    if rng.below(3) > 0 { continue }
+    bytes = [4, 0xffff_ffff, rng.between(5, 40), rng.between(5, 200)][rng.below(4)]
+    firmware.task_file.add("assume 0x{entry.hex(1)} {bytes}\n")
+    firmware.machine.assumed[entry] = bytes
+  }
+
+  priorities = random_priorities(edit rng) + random_priorities(edit rng)
+  for _ in 0..rng.below(5) {
+    (handler, priority) = (entries[rng.below(entries.size)], priorities[rng.below(6)])
+    firmware.task_file.add("interrupt 0x{handler.hex(1)} {priority}\n")
+    firmware.machine.handlers.push((handler, priority))
+  }
+
+  firmware
+}
+
 // Up to three of `count` places, in any order. One may be there twice.
 pub fn random_tasks(edit rng: Rng, count: Size) -> List<Int> {
   List.filled_by(1 + rng.below(3), _ => rng.below(count))

@@ -1,6 +1,6 @@
 // Reads the task file, in which the engineer says what the image can't. README.md has its format.
-import ./isa { Address, Image, Priority, address_text, max_priority }
-import ./program { Hints, max_limit }
+import ./isa { Address, Image, Priority, address_text, max_priority, return_address_size }
+import ./program { Hints, StatedBytes, max_limit, max_stated_bytes }
 
 pub data Setup {
   names: Map<Address, Text> = Map(),
@@ -84,6 +84,7 @@ fn Reader.read_fact(edit self, words: [Str]) {
     "interrupt" => @read_interrupt(words)
     "targets" => @read_targets(words)
     "limit" => @read_limit(words)
+    "assume" => @read_assumption(words)
     else => fail Mistake { message: "{words[0]} isn't a kind of line" }
   }
 }
@@ -127,6 +128,14 @@ fn Reader.read_limit(edit self, words: [Str]) {
   @setup.hints.limits[entry] = limit
 }
 
+fn Reader.read_assumption(edit self, words: [Str]) {
+  [_, function, amount] = words else fail Mistake { message: "expected `assume FUNCTION BYTES`" }
+  bytes = stated_bytes(amount)
+  entry = @location(function)
+  if @setup.hints.assumed.has(entry) { fail Mistake { message: "{function} is already assumed" } }
+  @setup.hints.assumed[entry] = bytes
+}
+
 // A place in the code is given by a name or an address.
 fn Reader.location(self, word: Str) -> Address {
   if word[0].is_digit() { return @address(word) }
@@ -141,6 +150,16 @@ fn Reader.address(self, word: Str) -> Address {
   }
 
   number
+}
+
+fn stated_bytes(word: Str) -> StatedBytes {
+  if word.parse_digits(10) is some(number) and StatedBytes.of(number) is some(bytes) {
+    return bytes
+  }
+
+  fail Mistake {
+    message: "a number of bytes has to be from {return_address_size} to {max_stated_bytes}",
+  }
 }
 
 fn count_up_to(most: Int, word: Str) -> Int? {

@@ -52,29 +52,37 @@ test "a task isn't lost in the target list above it" {
 test mistake_in {
   "\u{c}\n\u{c}task 0x0 # é\u{c}\n\rtask 0x4" => "none"
   "task 0x0\nlimit 0x0 1\nlimit 0x4 4294967295" => "none"
-  "limit 0x0"                              => "1: expected `limit FUNCTION COUNT`"
-  "limit 0x0 0"                            => "1: a limit has to be from 1 to 4294967295"
-  "limit 0x0 4294967296"                   => "1: a limit has to be from 1 to 4294967295"
-  "function f 0x0\nlimit 0x0 9\nlimit f 2" => "3: f already has a limit"
-  "targets 0x4"                            => "1: expected `targets ADDRESS TARGET...`"
-  "targets 0x0 0x4"                        => "1: there's no indirect call or jump at 0x0"
-  "targets 0x4 0x0 0x40"                   => "1: 0x40 is unaligned or outside the image"
-  "interrupt 0x0"                          => "1: expected `interrupt FUNCTION PRIORITY`"
-  "interrupt 0x0 0"                        => "1: a priority has to be from 1 to 255"
-  "interrupt 0x0 256"                      => "1: a priority has to be from 1 to 255"
-  "interrupt 0x0 high"                     => "1: a priority has to be from 1 to 255"
-  ""                                       => "0: there's no task"
-  "task 0x0\nTask 0x4"                     => "2: Task isn't a kind of line"
-  "task"                                   => "1: expected `task FUNCTION`"
-  "task 0x0 0x4"                           => "1: expected `task FUNCTION`"
-  "task main"                              => "1: no function is named main"
-  "task 16"                                => "1: 16 isn't an address, such as 0x1a0"
-  "task 0x"                                => "1: 0x isn't an address, such as 0x1a0"
-  "task 0x10000000000000000"               => "1: 0x10000000000000000 isn't an address, such as 0x1a0"
-  "task 0x2"                               => "1: 0x2 is unaligned or outside the image"
-  "task 0x14"                              => "1: 0x14 is unaligned or outside the image"
-  "function f"                             => "1: expected `function NAME ADDRESS`"
-  "function f 0x0\nfunction f 0x4"         => "2: f is already defined"
-  "function 0x0 f"                         => "1: a name has to be printable ASCII, and not start with a digit"
-  "function a\u{1b} 0x0"                   => "1: a name has to be printable ASCII, and not start with a digit"
+  "limit 0x0"                                => "1: expected `limit FUNCTION COUNT`"
+  "limit 0x0 0"                              => "1: a limit has to be from 1 to 4294967295"
+  "limit 0x0 4294967296"                     => "1: a limit has to be from 1 to 4294967295"
+  "function f 0x0\nlimit 0x0 9\nlimit f 2"   => "3: f already has a limit"
+  "task 0x0\nassume 0x0 4\nassume 0x4 4294967295" => "none"
+  "assume 0x0"                               => "1: expected `assume FUNCTION BYTES`"
+  "assume 0x0 3"                             => "1: a number of bytes has to be from 4 to 4294967295"
+  "assume 0x0 4294967296"                    => "1: a number of bytes has to be from 4 to 4294967295"
+  "assume 0x0 0x10"                          => "1: a number of bytes has to be from 4 to 4294967295"
+  "assume 0x0 +8"                            => "1: a number of bytes has to be from 4 to 4294967295"
+  "assume 0x14 8"                            => "1: 0x14 is unaligned or outside the image"
+  "assume 0x0 8\nassume f 8\nfunction f 0x0" => "2: f is already assumed"
+  "targets 0x4"                              => "1: expected `targets ADDRESS TARGET...`"
+  "targets 0x0 0x4"                          => "1: there's no indirect call or jump at 0x0"
+  "targets 0x4 0x0 0x40"                     => "1: 0x40 is unaligned or outside the image"
+  "interrupt 0x0"                            => "1: expected `interrupt FUNCTION PRIORITY`"
+  "interrupt 0x0 0"                          => "1: a priority has to be from 1 to 255"
+  "interrupt 0x0 256"                        => "1: a priority has to be from 1 to 255"
+  "interrupt 0x0 high"                       => "1: a priority has to be from 1 to 255"
+  ""                                         => "0: there's no task"
+  "task 0x0\nTask 0x4"                       => "2: Task isn't a kind of line"
+  "task"                                     => "1: expected `task FUNCTION`"
+  "task 0x0 0x4"                             => "1: expected `task FUNCTION`"
+  "task main"                                => "1: no function is named main"
+  "task 16"                                  => "1: 16 isn't an address, such as 0x1a0"
+  "task 0x"                                  => "1: 0x isn't an address, such as 0x1a0"
+  "task 0x10000000000000000"                 => "1: 0x10000000000000000 isn't an address, such as 0x1a0"
+  "task 0x2"                                 => "1: 0x2 is unaligned or outside the image"
+  "task 0x14"                                => "1: 0x14 is unaligned or outside the image"
+  "function f"                               => "1: expected `function NAME ADDRESS`"
+  "function f 0x0\nfunction f 0x4"           => "2: f is already defined"
+  "function 0x0 f"                           => "1: a name has to be printable ASCII, and not start with a digit"
+  "function a\u{1b} 0x0"                     => "1: a name has to be printable ASCII, and not start with a digit"
 }

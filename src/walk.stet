@@ -111,17 +111,21 @@ pub fn find_functions(
   Program { functions: take walk.functions, ids: take walk.ids, trail: take walk.trail }
 }
 
-// Returns the function that starts here, and plans to walk it if it's new.
+// Returns the function that starts here, and plans to walk it if it's new and isn't assumed.
 fn Walk.function_at(edit self, entry: Address) -> FunctionId {
   proved require @image.has_word(entry)
   claim result < @functions.size
 
   id = @ids.get_or_insert(entry, @functions.size)
-  if id == @functions.size {
-    limit = @hints.limits.get(entry)
-    @functions.push(Function { entry, peak: return_address_size, peak_at: entry, limit })
+  if id < @functions.size { return id }
+
+  (limit, assumed) = (@hints.limits.get(entry), @hints.assumed.get(entry))
+  @functions.push(Function { entry, peak: assumed else return_address_size, peak_at: entry, limit })
+  if assumed is none {
     @returns.push(:not_seen([]))
     @work.push(:follow(Position { function: id, address: entry, depth: return_address_size }))
+  } else {
+    @returns.push(:seen)
   }
 
   id

@@ -106,6 +106,13 @@ test "each listed target counts for each function, even if it's repeated or can'
   expect_amount(assemble("push 1; tail r; halt").image, [0, 4], hints, (1 + 4) + 4 + 1)
 }
 
+test "an assumed function's code only counts for another that runs into it" {
+  var hints = Hints {}
+  hints.assumed[8] = 40
+  expect_amount(assemble("call f; halt; f: work; ret").image, [0, 8], hints, 2)
+  expect_amount(assemble("call f; work; f: work; ret").image, [0, 8], hints, 4)
+}
+
 test "any code is refused just when there's more of it than is allowed" (seed: u32) {
   var rng = random.new(seed)
   firmware = random_code(edit rng).build()
