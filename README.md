@@ -34,6 +34,7 @@ the output couldn't be written.
 | `targets ADDRESS TARGET...` | Everywhere that the indirect call or jump at ADDRESS can go. |
 | `limit FUNCTION COUNT` | The function appears at most COUNT times in one call chain, even counting the times that it left by a tail call. A task and each handler count separately. |
 | `assume FUNCTION BYTES` | The function uses at most BYTES of its caller's stack, including its return address and whatever it calls, and it may return. |
+| `stack NAME from PRIORITY` | Handlers of this priority and above run on the interrupt stack NAME, until the next higher stack's priority. No function or other stack may have that name. |
 
 An address is written as `0x1a0`, and a FUNCTION or a TARGET is a name or an address. BYTES is a
 decimal number from 4 to 2^32 - 1. Lines can be in any order, and `#` starts a comment. Target lists,
@@ -42,6 +43,16 @@ limits and assumptions are taken on trust.
 An assumed function can be a task, a handler, or the callee of any call or tail call. Entering it
 reads none of its code, so it has no problems, joins no recursion and adds no code to follow. Another
 function that jumps or runs into that code is still followed.
+
+## Interrupt stacks
+
+Handlers below every interrupt stack run on the task's. An interrupt's 20 bytes go on the stack that
+was in use when it came, and the handler's frames, including its return address, go on its own.
+
+After the tasks, each interrupt stack gets a block with its worst pileup, lowest priority first. Its
+first line has 0 bytes, since that interrupt came on another stack. A stack with no handlers has 0
+bytes and no lines. Any other block, including a task's, ends with 20 bytes for `interrupt leaves for
+another stack` if a handler on another stack can interrupt it.
 
 ## Recursion
 
@@ -65,8 +76,9 @@ with a line of 0 bytes before that recursion's frames:
 
 ## When the answer is unknown
 
-A task is unknown if it or any handler can reach one of these. The report names the calls that lead
-there, and ends with a list of the problems that it found and their addresses.
+A task is unknown if it can reach one of these. If any handler can, every task and every interrupt
+stack is unknown. The report names the calls that lead there, and ends with a list of the problems
+that it found and their addresses.
 - Recursion without a limit, or an indirect call or jump without a target list.
 - A word that isn't an instruction, or a destination that's unaligned or outside the image.
 - A `setsp`, or two paths that meet with different amounts on the stack, as in a loop that pushes.
@@ -99,8 +111,8 @@ word: one byte of opcode, and three of operand. Operand bits that aren't used ha
 
 A task starts with a 4-byte return address on its stack. An interrupt can come between any two
 instructions of a task, or of a handler with a lower priority. It pushes 20 bytes on the same stack,
-calls the handler, and pops them afterward. Every branch is assumed to go either way, and stores are
-assumed not to overwrite code or return addresses.
+calls the handler on the stack for its priority, and pops them afterward. Every branch is assumed to
+go either way, and stores are assumed not to overwrite code or return addresses.
 
 ## What's proved, checked and tested
 

@@ -13,7 +13,7 @@ import ./samples {
 
 const programs_per_seed = 10
 
-// A task's printed bound, the most stack that the emulator uses, and whether the chain warns that
+// A stack's printed bound, the most stack that the emulator uses, and whether the chain warns that
 // it may not be a real one.
 data Outcome { bound: Int, truth: Int, has_warning: Bool }
 
@@ -21,13 +21,20 @@ fn answers_of(firmware: Firmware) -> List<Answer> {
   read_answers(firmware, main.run_files(firmware.machine.memory, firmware.task_file))
 }
 
-// Returns none for a task that's unknown. It also checks each printed chain against the image.
+// Returns none for a stack that's unknown. It also checks each printed chain against the image.
 fn bounds_and_truths(firmware: Firmware) -> List<Outcome?> {
   answers = answers_of(firmware)
   List.filled_by(answers.size, i => {
     :bounded(bound, lines) = answers[i] else return none
-    expect_real_chain(firmware.machine, firmware.tasks[i], lines)
-    truth = firmware.machine.most_stack_used(firmware.tasks[i])
+    (machine, task) = (firmware.machine, firmware.tasks.get(i))
+    stack = if task is none { machine.stacks.sorted()[i - firmware.tasks.size] } else { 0 }
+    expect_real_chain(machine, task, stack, lines)
+    truth = if task is some(entry) {
+      machine.most_stack_used(entry)
+    } else {
+      machine.most_on_top(0, stack)
+    }
+
     Outcome { bound, truth, has_warning: lines.any(line => line.action is :warns_of_limits) }
   })
 }
@@ -192,5 +199,23 @@ test "firmware under a kernel gets the emulator's answer" (seed: u32) with scena
       Outcome { bound, truth, .. } = answer else continue
       expect if firmware.machine.limits.is_empty() { bound == truth } else { bound >= truth }
     }
+  }
+}
+
+test "an interrupt stack is unknown just as a bounded task would be with no such stacks" (seed: u32)
+    with scenarios {
+  var rng = random.new(seed)
+  var firmware = random_kernel(edit rng)
+  if not firmware.machine.assumed.has(firmware.tasks[0]) {
+    firmware.task_file.add("assume 0x{firmware.tasks[0].hex(1)} 4\n")
+  }
+
+  var plain = copy firmware
+  plain.task_file = firmware.task_file.lines().filter(it => not it.starts_with("stack")).join("\n")
+  plain.machine.stacks.clear()
+  before = answers_of(plain)
+  for i, answer in answers_of(firmware) {
+    expected = before[if i < firmware.tasks.size { i } else { 0 }]
+    expect if expected is :unknown(_) { answer == expected } else { answer is :bounded(_, _) }
   }
 }

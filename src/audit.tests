@@ -3,23 +3,34 @@ import graph
 import ./emulator { Machine, State }
 import ./printout { Line }
 
-// Checks each line of a task's chain, and that the lines fit together unless the chain warns that
-// they may not.
-pub fn expect_real_chain(machine: Machine, task: Int, lines: [Line]) {
-  var entry = task, priority = 0, start = 0
-  for i, line in lines {
-    :is_entered(level) = line.action else continue
-    expect_real_calls(machine, entry, lines[start..i])
-    expect line.size == 20 and line.times == 1
-    expect level > priority and machine.handlers.has((line.function, level))
-    (entry, priority, start) = (line.function, level, i + 1)
+// Checks each line of a stack's block, and that the lines fit together unless the chain warns that
+// they may not. An interrupt stack has no task, and a task's stack is number 0.
+pub fn expect_real_chain(machine: Machine, task: Int?, stack: Int, block: [Line]) {
+  is_used = task is not none or machine.handlers.any(it => machine.stack_at(it.1) == stack)
+  expect block.is_empty() == not is_used
+  var lines = block
+  if is_used and machine.handlers.any(it => machine.stack_at(it.1) > stack) {
+    expect block.last() is some(Line { size: 20, times: 1, action: :leaves_stack, .. })
+    lines = block[..block.size - 1]
   }
 
-  expect_real_calls(machine, entry, lines[start..])
+  var running = task, priority = 0, start = 0
+  for i, line in lines {
+    :is_entered(level) = line.action else continue
+    expect_real_calls(machine, running, lines[start..i])
+    expect line.size == (if running is none { 0 } else { 20 }) and line.times == 1
+    expect level > priority and machine.handlers.has((line.function, level))
+    expect machine.stack_at(level) == stack
+    (running, priority, start) = (line.function, level, i + 1)
+  }
+
+  expect_real_calls(machine, running, lines[start..])
 }
 
 // These are the lines of one task or handler.
-fn expect_real_calls(machine: Machine, entry: Int, lines: [Line]) {
+fn expect_real_calls(machine: Machine, running: Int?, lines: [Line]) {
+  expect lines.is_empty() == (running is none)
+  entry = running else return
   for line in lines { expect is_true(machine, line) }
   frames = lines.filter(line => line.action is not :warns_of_limits)
   for function, limit in machine.limits {
@@ -117,7 +128,7 @@ fn is_true(machine: Machine, line: Line) -> Bool {
       :tail_calls(site, callee) =>
         state.pc == site and line.size == 0 and enters(machine, state, callee, 0)
       :is_deepest(site) => state.pc == site and makes_frame(machine, state, line.size)
-      :is_assumed | :is_entered(_) | :warns_of_limits => false
+      :is_assumed | :is_entered(_) | :leaves_stack | :warns_of_limits => false
     }
   })
 }

@@ -14,6 +14,7 @@ pub type Use =
   | calling(FunctionId, Call)
   | at_peak(FunctionId)
   | entering_handler(FunctionId, Priority)
+  | leaving_stack
   | warning_of_limits(FunctionId)  // takes no bytes, and comes before a recursion's frames
 
 // The outermost frame is first.

@@ -10,6 +10,7 @@ pub data Machine {
   targets: Map<Int, List<Int>> = Map(),
   limits: Map<Int, Int> = Map(),
   assumed: Map<Int, Int> = Map(),
+  stacks: List<Int> = [],  // the priority that each interrupt stack starts from
 }
 
 // The program did something after which anything could happen.
@@ -32,15 +33,30 @@ pub fn start(entry: Int) -> State {
   }
 }
 
+// A stack is known by the priority that it starts from, and a task's by 0.
+pub fn Machine.stack_at(self, priority: Int) -> Int {
+  @stacks.filter(start => start <= priority).max() else 0
+}
+
 // It doesn't end if the stack can grow forever.
-pub fn Machine.most_stack_used(self, entry: Int, priority: Int = 0) -> Int fails Fault {
-  // A handler leaves things as it found them, so it can do the same from any state.
-  var on_top = 0
+pub fn Machine.most_stack_used(self, entry: Int, priority: Int = 0, stack: Int = 0) -> Int
+    fails Fault {
+  own = @states_from(entry).map(state => state.used).max() else 0
+  @most_on_top(priority, stack) + if @stack_at(priority) == stack { own } else { 0 }
+}
+
+// The most that interrupts add to a stack while code of this priority runs. A handler leaves things
+// as it found them, so it can do the same from any state.
+pub fn Machine.most_on_top(self, priority: Int, stack: Int) -> Int fails Fault {
+  pushed = if @stack_at(priority) == stack { 20 } else { 0 }
+  var most = 0
   for (handler, level) in @handlers {
-    if level > priority { on_top = max(on_top, 20 + @most_stack_used(handler, level)) }
+    if level > priority {
+      most = max(most, pushed + @most_stack_used(handler, level, stack))
+    }
   }
 
-  on_top + (@states_from(entry).map(state => state.used).max() else 0)
+  most
 }
 
 // Every state that the code can get to, with no interrupts.

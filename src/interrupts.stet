@@ -1,9 +1,11 @@
 // Finds the worst pileup of interrupt handlers.
 //
-// A handler can interrupt a task, or a handler of a lower priority, at any instruction. So the
-// stack can hold one handler of each priority, each at its own worst.
+// A handler can interrupt a task, or a handler of a lower priority, at any instruction. So one
+// handler of each priority can be in progress, each at its own worst. However the priorities are
+// divided among stacks, that same pileup is the worst for each of them.
 import ./chain { ByteCount }
-import ./isa { Priority, interrupt_entry_size, max_priority }
+import ./isa { Level, Priority, max_priority }
+import ./machine { Layer, Place, bytes_on, top_priority }
 import ./program { FunctionId }
 
 // `bytes` is the bound of its function.
@@ -29,6 +31,14 @@ pub fn worst_pileup(handlers: [Handler]) -> List<Handler> {
   pileup
 }
 
+// Whether code at this level runs on the stack that starts at `from`. The interrupt stacks start at
+// `starts`.
+pub fn runs_on(starts: [Priority], from: Level, level: Level) -> Bool {
+  claim result == machine.runs_on(Place { starts, from }, level)
+
+  from <= level and not starts.any(start => from < start <= level)
+}
+
 // Whether each can interrupt those before it.
 pub spec fn can_nest(stack: [Handler]) -> Bool {
   every i in 0..stack.size {
@@ -36,8 +46,8 @@ pub spec fn can_nest(stack: [Handler]) -> Bool {
   }
 }
 
-pub spec fn stack_bytes(stack: [Handler]) -> Int {
-  stack.sum(it => interrupt_entry_size + it.bytes)
+pub spec fn layers_of(stack: [Handler]) -> [Layer] {
+  stack.map(it => Layer { priority: it.priority, bytes: it.bytes })
 }
 
 spec fn has_match(pileup: [Handler], handler: Handler) -> Bool {
@@ -50,26 +60,39 @@ pub spec fn outweighs(pileup: [Handler], handlers: [Handler]) -> Bool {
   every handler in handlers { has_match(pileup, handler) }
 }
 
-// In whatever order interrupts come, their handlers use no more than the worst pileup does.
-pub proof fn no_nesting_is_worse(handlers: [Handler], stack: [Handler]) {
+// In whatever order interrupts come, they put no more on any stack than the worst pileup does.
+pub proof fn no_nesting_is_worse(place: Place, handlers: [Handler], stack: [Handler]) {
   require every handler in handlers { handler.bytes >= 0 }
   require can_nest(stack), every handler in stack { handlers.has(handler) }
-  claim stack_bytes(stack) <= stack_bytes(worst_pileup(handlers))
+  claim bytes_on(place, layers_of(stack)) <= bytes_on(place, layers_of(worst_pileup(handlers)))
 
-  outweighs_in_total(worst_pileup(handlers), stack)
+  outweighs_in_total(place, layers_of(worst_pileup(handlers)), layers_of(stack))
 }
 
-// Each handler on the stack is paired off with its own match in the pileup.
-pub proof fn outweighs_in_total(pileup: [Handler], stack: [Handler]) {
-  require can_nest(stack), outweighs(pileup, stack), every chosen in pileup { chosen.bytes >= 0 }
-  claim stack_bytes(stack) <= stack_bytes(pileup)
-  decreases stack.size
-
-  if stack.size > 0 {
-    at = pileup.find_where(it => it.priority == stack[0].priority and it.bytes >= stack[0].bytes)
-      else 0
-    others = pileup.without(at)
-
-    outweighs_in_total(others, stack[1..])
+pub spec fn is_rising(layers: [Layer]) -> Bool {
+  every i in 0..layers.size {
+    every j in i + 1..layers.size { layers[i].priority < layers[j].priority }
   }
+}
+
+// Each light layer is paired off with its match, from the top. The second claim is for the 20 bytes
+// that one more interrupt would add.
+pub proof fn outweighs_in_total(place: Place, heavy: [Layer], light: [Layer]) {
+  require is_rising(heavy), is_rising(light), every layer in heavy { layer.bytes >= 0 }
+  require every layer in light {
+    any it in heavy { it.priority == layer.priority and it.bytes >= layer.bytes }
+  }
+
+  claim bytes_on(place, light) <= bytes_on(place, heavy)
+  claim bytes_if_interrupted(place, light) <= bytes_if_interrupted(place, heavy)
+  decreases heavy.size
+
+  if heavy.last() is some(top) {
+    rest = if light.last()?.priority == top.priority { light[..light.size - 1] } else { light }
+    outweighs_in_total(place, heavy[..heavy.size - 1], rest)
+  }
+}
+
+spec fn bytes_if_interrupted(place: Place, layers: [Layer]) -> Int {
+  bytes_on(place, layers) + if machine.runs_on(place, top_priority(layers)) { 20 } else { 0 }
 }

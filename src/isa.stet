@@ -20,6 +20,10 @@ const register_count = 16
 pub const max_priority = 255
 pub type Priority = Int where 1 <= it <= max_priority
 
+// A handler's priority, or the tasks'.
+pub type Level = Int where 0 <= it <= max_priority
+pub const task_level = 0
+
 // The processor's memory, from address 0.
 pub data Image { bytes: List<u8> } where bytes.size <= max_image_size
 

@@ -1,8 +1,8 @@
 // How the Wren runs, from README.md. The claims about stack use are stated in these terms, and the
 // command never runs any of it.
-import ./isa { Address, Image, Instruction, Target }
+import ./isa { Address, Image, Instruction, Priority, Target }
 import ./program { Hints, StatedBytes }
-import ./setup { Interrupt }
+import ./setup { Interrupt, Stack }
 
 // One entry into a function. `frame` is what it has on the stack, including its return address, and
 // is 0 once it has returned or left by a tail call. A caller's `pc` stays at its call.
@@ -169,37 +169,77 @@ pub spec data InProgress { source: Interrupt, choices: [Size] }
 // own. One that has finished took all its bytes with it, unless it went wrong, so it's left out.
 pub spec data Snapshot { choices: [Size], handlers: [InProgress] }
 
-// Whether the task is safe with a stack of this size, whichever path it takes and whenever
-// interrupts come.
+// One stack among all those of a processor. `starts` has the priority that each interrupt stack
+// starts from, and `from` is this one's. For a task's stack that's 0, the priority that tasks run
+// at.
+pub spec data Place { starts: [Priority], from: Int }
+
+// Code runs on a stack from its priority, until the next higher stack's.
+pub spec fn runs_on(place: Place, priority: Int) -> Bool {
+  opaque
+  place.from <= priority and every start in place.starts { not place.from < start <= priority }
+}
+
+// A handler that's in progress, and how much its frames take.
+pub spec data Layer { priority: Int, bytes: Int }
+
+// The priority of the code that's running, with these handlers on top of a task.
+pub spec fn top_priority(layers: [Layer]) -> Int { layers.last()?.priority else 0 }
+
+// What these handlers put on one stack. An interrupt's 20 bytes go on the stack that was in use
+// when it came, and the handler's frames go on its own.
+pub spec fn bytes_on(place: Place, layers: [Layer]) -> Int {
+  top = layers.last() else return 0
+  below = layers[..layers.size - 1]
+  bytes_on(place, below)
+    + (if runs_on(place, top_priority(below)) { 20 } else { 0 })
+    + (if runs_on(place, top.priority) { top.bytes } else { 0 })
+}
+
+// Whether a stack of this size is safe, whichever paths are taken and whenever interrupts come.
 pub spec fn is_enough(
   image: Image,
   hints: Hints,
   sources: [Interrupt],
-  task: Address,
+  starts: [Priority],
+  stack: Stack,
   bytes: Int,
 ) -> Bool {
   opaque
   every moment: Snapshot {
     if can_nest(sources, moment.handlers.map(it => it.source)) {
-      snapshot_fits(image, hints, task, moment, bytes)
+      snapshot_fits(image, hints, starts, stack, moment, bytes)
     }
   }
 }
 
-// Nothing has gone wrong, and if each keeps to the limits, they fit. An interrupt pushes 20 bytes.
+// A task has nothing on an interrupt stack, so there it doesn't matter what the task is doing.
 pub spec fn snapshot_fits(
   image: Image,
   hints: Hints,
-  task: Address,
+  starts: [Priority],
+  stack: Stack,
   moment: Snapshot,
   bytes: Int,
 ) -> Bool {
-  own = run(image, hints, task, moment.choices)
   on_top = moment.handlers.map(it => run(image, hints, it.source.handler, it.choices))
-  own.status is not :gone_wrong
-    and (every state in on_top { state.status is not :gone_wrong })
-    and if is_within_limits(hints, own)
-        and every state in on_top { is_within_limits(hints, state) } {
-          bytes_used(own) + on_top.sum(state => 20 + bytes_used(state)) <= bytes
+  are_within_limits = every state in on_top { is_within_limits(hints, state) }
+  layers = moment.handlers.map(it => layer_of(image, hints, it))
+  (every state in on_top { state.status is not :gone_wrong }) and match stack {
+    :of_task(task) => {
+      own = run(image, hints, task, moment.choices)
+      own.status is not :gone_wrong
+        and if is_within_limits(hints, own) and are_within_limits {
+          bytes_used(own) + bytes_on(Place { starts, from: 0 }, layers) <= bytes
         }
+    }
+    :from_priority(from) => if are_within_limits {
+      bytes_on(Place { starts, from }, layers) <= bytes
+    }
+  }
+}
+
+pub spec fn layer_of(image: Image, hints: Hints, handler: InProgress) -> Layer {
+  state = run(image, hints, handler.source.handler, handler.choices)
+  Layer { priority: handler.source.priority, bytes: bytes_used(state) }
 }

@@ -5,12 +5,12 @@ import ./analysis
 import ./isa { Image }
 import ./machine
 import ./report { Report }
-import ./setup { Setup }
+import ./setup { Setup, Stack }
 import ./walk
 
 // Bounds each task's stack use, from a Wren processor's IMAGE and a file of TASKS.
 //
-// Exits with 0 if every task has a bound, 1 if any is unknown, and 2 if the input can't be used.
+// Exits with 0 if every stack has a bound, 1 if any is unknown, and 2 if the input can't be used.
 data Options { image: cli.File, tasks: cli.File }
 
 Options is cli.Cli { image as "IMAGE", tasks as "TASKS" }
@@ -46,15 +46,18 @@ fn read_setup(file: cli.File, image: Image) -> Setup {
   setup.parse(io.read_text(file.path()), image)
 }
 
-// Returns whether every task has a bound.
+spec fn is_enough(image: Image, tasks: Setup, stack: Stack, bytes: Int) -> Bool {
+  starts = tasks.interrupt_stacks.keys()
+  machine.is_enough(image, tasks.hints, tasks.interrupts, starts, stack, bytes)
+}
+
+// Returns whether every stack has a bound.
 fn print_report(image: Image, tasks: Setup) -> Bool {
-  // A number that's reported under a task's name is enough for that task.
-  claim before Report.task(_, name, answer) {
-    any task in tasks.tasks {
-      name == tasks.name(task)
-        and if answer is :bounded(chain) {
-          machine.is_enough(image, tasks.hints, tasks.interrupts, task, chain.bytes)
-        }
+  // A number that's reported under a stack's title is enough for that stack.
+  claim before Report.block(_, title, answer) {
+    any stack in tasks.stacks() {
+      title == tasks.title(stack)
+        and if answer is :bounded(chain) { is_enough(image, tasks, stack, chain.bytes) }
     }
   }
 
@@ -62,11 +65,11 @@ fn print_report(image: Image, tasks: Setup) -> Bool {
   report = Report { setup: tasks, functions: found.functions() }
   var is_bounded = true
   io.with_stdout(add => {
-    for index, task in tasks.tasks {
-      answer = found.answer(task)
+    for index, stack in tasks.stacks() {
+      answer = found.answer(stack)
       if answer is :unknown(_) { is_bounded = false }
       if index > 0 { add("\n") }
-      add(report.task(tasks.name(task), answer))
+      add(report.block(tasks.title(stack), answer))
     }
 
     add(report.problems())

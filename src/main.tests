@@ -340,6 +340,53 @@ test "a jump into an assumed function's code is followed" with scenarios {
     """)
 }
 
+test "each interrupt stack gets a block, and pays only for the interrupts that come on it"
+    with scenarios {
+  tasks = """
+    task idle\nassume yield 36\ninterrupt adc 2\ninterrupt uart 2\ninterrupt fault 9
+    stack top from 255\nstack nmi from 9\nstack irq from 1\nstack fast from 3
+    """
+  expect run(kernel, tasks) == printed(0, """
+    task idle: 60 bytes
+           4  idle calls yield at 0x000010
+          36  yield is assumed
+          20  interrupt leaves for another stack
+
+    stack irq: 104 bytes
+           0  interrupt at priority 2 enters uart
+          20  uart calls parse at 0x000038
+          64  parse is deepest at 0x000018
+          20  interrupt leaves for another stack
+
+    stack fast: 0 bytes
+
+    stack nmi: 12 bytes
+           0  interrupt at priority 9 enters fault
+          12  fault is deepest at 0x000054
+
+    stack top: 0 bytes
+    """)
+}
+
+test "an unknown handler makes every stack unknown, even an empty one" with scenarios {
+  tasks = "task parse\ninterrupt adc 1\ninterrupt tick 2\nstack irq from 2\nstack nmi from 9"
+  expect run(kernel, tasks) == printed(1, """
+    task parse: unknown, because of tick > yield
+
+    stack irq: unknown, because of tick > yield
+
+    stack nmi: unknown, because of tick > yield
+
+    problems:
+      0x000028 in yield: the stack pointer is set from a register
+    """)
+}
+
+test "two stacks can't start from the same priority" with scenarios {
+  expect run(kernel, "\ntask parse\nstack irq from 2\nstack fast from 2")
+    == refused("tasks:4: stack irq already starts from priority 2")
+}
+
 test "a mistake in the task file is reported with its line" with scenarios {
   expect run("main: halt", "\ntask mian") == refused("tasks:2: no function is named mian")
 }

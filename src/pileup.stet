@@ -1,16 +1,19 @@
-// The proof that the handlers which are added to a task are the heaviest that can nest, and that
-// the sum is enough.
+// The proof that the handlers which are chosen put the most on each stack of any that can nest, and
+// that the sum is enough.
 part of analysis
 
 // Whether each handler has its source's function and priority, and that function's bound.
 spec fn are_handlers_of(checked: CheckedBounds, sources: [Interrupt], handlers: [Handler]) -> Bool {
   handlers.size == sources.size and every i, handler in handlers {
-    handler.function < checked.bounds.figures.size
-      and checked.bounds.figures[handler.function].is_known
-      and checked.bounds.figures[handler.function].bound == handler.bytes
-      and source_of(checked, handler) == sources[i]
-      and bound_at(checked, sources[i].handler) == handler.bytes
+    has_its_bound(checked, handler) and source_of(checked, handler) == sources[i]
   }
+}
+
+spec fn has_its_bound(checked: CheckedBounds, handler: Handler) -> Bool {
+  handler.function < checked.bounds.figures.size
+    and checked.bounds.figures[handler.function].is_known
+    and checked.bounds.figures[handler.function].bound == handler.bytes
+    and bound_at(checked, source_of(checked, handler).handler) == handler.bytes
 }
 
 spec fn source_of(checked: CheckedBounds, handler: Handler) -> Interrupt {
@@ -18,16 +21,20 @@ spec fn source_of(checked: CheckedBounds, handler: Handler) -> Interrupt {
   Interrupt { handler: entry, priority: handler.priority }
 }
 
-spec fn handler_of(checked: CheckedBounds, source: Interrupt) -> Handler {
-  Handler {
-    function: 0,
-    priority: source.priority,
-    bytes: bound_at(checked, source.handler) else 0,
-  }
+// What `worst_pileup` claims of handlers, in terms of the task file's interrupts.
+spec fn are_worst(checked: CheckedBounds, sources: [Interrupt], chosen: [Handler]) -> Bool {
+  interrupts.can_nest(chosen)
+    and (every it in chosen {
+      has_its_bound(checked, it) and sources.has(source_of(checked, it))
+    })
+    and every source in sources {
+      any it in chosen {
+        it.priority == source.priority and it.bytes >= at_its_bound(checked, source).bytes
+      }
+    }
 }
 
-// Restates what `worst_pileup` claims of handlers in terms of the task file's interrupts.
-proof fn chosen_are_heaviest(
+proof fn chosen_are_worst(
   checked: CheckedBounds,
   sources: [Interrupt],
   handlers: [Handler],
@@ -36,27 +43,31 @@ proof fn chosen_are_heaviest(
   require are_handlers_of(checked, sources, handlers)
   require interrupts.can_nest(chosen), every it in chosen { handlers.has(it) }
   require interrupts.outweighs(chosen, handlers)
-  claim is_heaviest(checked, sources, interrupts.stack_bytes(chosen))
+  claim are_worst(checked, sources, chosen) and are_all_known(checked, sources)
+}
+
+proof fn chosen_are_heaviest(
+  checked: CheckedBounds,
+  sources: [Interrupt],
+  place: Place,
+  chosen: [Handler],
+) {
+  require are_worst(checked, sources, chosen)
+
+  spec layers = interrupts.layers_of(chosen)
+  claim is_heaviest(checked, sources, place, machine.bytes_on(place, layers))
 
   heaviest = Nesting { stack: chosen.map(it => source_of(checked, it)) }
-  prove every it in chosen {
-    sources.has(source_of(checked, it))
-      and bound_at(checked, source_of(checked, it).handler) == it.bytes
-      and it.bytes >= 0
-  }
-
+  prove every it in chosen { it.bytes >= 0 }
   prove machine.can_nest(sources, heaviest.stack)
-  prove weight(checked, heaviest.stack) == interrupts.stack_bytes(chosen)
+  prove heaviest.stack.map(it => at_its_bound(checked, it)) == layers
+  prove weight(checked, place, heaviest.stack) == machine.bytes_on(place, layers)
   prove every nesting: Nesting {
     if machine.can_nest(sources, nesting.stack) {
-      weight(checked, nesting.stack) <= interrupts.stack_bytes(chosen)
+      weight(checked, place, nesting.stack) <= machine.bytes_on(place, layers)
     }
   } by {
-    stack = nesting.stack.map(it => handler_of(checked, it))
-    prove interrupts.can_nest(stack)
-    prove interrupts.outweighs(chosen, stack)
-    interrupts.outweighs_in_total(chosen, stack)
-    prove weight(checked, nesting.stack) == interrupts.stack_bytes(stack)
+    interrupts.outweighs_in_total(place, layers, nesting.stack.map(it => at_its_bound(checked, it)))
   }
 }
 
@@ -64,21 +75,41 @@ proof fn chosen_are_heaviest(
 proof fn sum_is_enough(
   checked: CheckedBounds,
   sources: [Interrupt],
-  task: Address,
-  own: Int,
-  pileup: Int,
+  starts: [Priority],
+  stack: Stack,
+  bytes: Int,
 ) {
-  require bound_at(checked, task) == own
-  require are_all_known(checked, sources), is_heaviest(checked, sources, pileup)
-  claim machine.is_enough(checked.image, checked.hints, sources, task, own + pileup)
+  require are_all_known(checked, sources), is_total(checked, sources, starts, stack, bytes)
+  claim machine.is_enough(checked.image, checked.hints, sources, starts, stack, bytes)
 
+  place = Place { starts, from: if stack is :from_priority(start) { start } else { 0 } }
+  own = if stack is :of_task(task) { bound_at(checked, task) else 0 } else { 0 }
+  prove is_heaviest(checked, sources, place, bytes - own)
   prove every moment: machine.Snapshot {
     if machine.can_nest(sources, moment.handlers.map(it => it.source)) {
-      machine.snapshot_fits(checked.image, checked.hints, task, moment, own + pileup)
+      machine.snapshot_fits(checked.image, checked.hints, starts, stack, moment, bytes)
     }
   } by {
     nesting = Nesting { stack: moment.handlers.map(it => it.source) }
-    prove weight(checked, nesting.stack) <= pileup
-    run_fits(checked, task, moment.choices)
+    prove weight(checked, place, nesting.stack) <= bytes - own
+    handlers_fit(checked, place, moment.handlers)
+    if stack is :of_task(task) { run_fits(checked, task, moment.choices) }
+  }
+}
+
+proof fn handlers_fit(checked: CheckedBounds, place: Place, handlers: [machine.InProgress]) {
+  require every it in handlers { bound_at(checked, it.source.handler) is not none }
+
+  spec states =
+    handlers.map(it => machine.run(checked.image, checked.hints, it.source.handler, it.choices))
+  spec layers = handlers.map(it => machine.layer_of(checked.image, checked.hints, it))
+  claim every state in states { state.status is not :gone_wrong }
+  claim if every state in states { machine.is_within_limits(checked.hints, state) } {
+    machine.bytes_on(place, layers) <= weight(checked, place, handlers.map(it => it.source))
+  }
+
+  if handlers.last() is some(top) {
+    run_fits(checked, top.source.handler, top.choices)
+    handlers_fit(checked, place, handlers[..handlers.size - 1])
   }
 }

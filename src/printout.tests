@@ -13,16 +13,24 @@ pub type Action =
   | is_deepest(site: Int)
   | is_assumed
   | is_entered(priority: Int)
+  | leaves_stack  // has no function
   | warns_of_limits
 
-// Returns an answer for each task. It checks that they come in order, that each one's lines add up
-// to its bound, and that they agree with the exit code and the list of problems.
+// Returns an answer for each task, and then for each interrupt stack. It checks that they come in
+// order, that each one's lines add up to its bound, and that they agree with the exit code and the
+// list of problems.
 pub fn read_answers(firmware: Firmware, result: CommandResult) -> List<Answer> {
   expect result.stderr == ""
   (report, problems) = result.stdout.cut_text("\nproblems:\n")
   blocks = report.split_text("\n\n").list()
-  expect blocks.size == firmware.tasks.size
-  answers = List.filled_by(blocks.size, i => read_answer(firmware, firmware.tasks[i], blocks[i]))
+  titles = blocks.map(block => block.cut_text(": ").0)
+  for i, task in firmware.tasks {
+    expect titles[i].starts_with("task ") and address_of(firmware, titles[i][5..]) == task
+  }
+
+  expect titles[firmware.tasks.size..].map(title => "{title}")
+    == firmware.machine.stacks.sorted().map(start => "stack s{start}")
+  answers = blocks.map(block => read_answer(firmware, block))
 
   is_any_unknown = answers.any(answer => answer is :unknown(_))
   expect result.exit_code == if is_any_unknown { 1 } else { 0 }
@@ -39,10 +47,9 @@ pub fn read_answers(firmware: Firmware, result: CommandResult) -> List<Answer> {
   answers
 }
 
-fn read_answer(firmware: Firmware, task: Int, block: Str) -> Answer {
+fn read_answer(firmware: Firmware, block: Str) -> Answer {
   lines = block.lines()
-  (title, some(verdict)) = lines[0].cut_text(": ") else panic("a title has a colon")
-  expect title.starts_with("task ") and address_of(firmware, title[5..]) == task
+  (_, some(verdict)) = lines[0].cut_text(": ") else panic("a title has a colon")
   if verdict.strip_prefix("unknown, because of ") is some(path) {
     expect lines.size == 1
     return :unknown(path.split_text(" > ").map(name => address_of(firmware, name)))
@@ -72,6 +79,12 @@ fn read_line(firmware: Firmware, line: Str) -> Line {
     [function, "is", "assumed"] => (function, :is_assumed)
     ["interrupt", "at", "priority", level, "enters", handler] =>
       (handler, :is_entered(number(level)))
+    ["interrupt", "leaves", "for", "another", "stack"] => return Line {
+      function: -1,
+      size,
+      times,
+      action: :leaves_stack,
+    }
     [function, "enters", "a", "recursion", "with", "several", "limits,", ..] =>
       (function, :warns_of_limits)
     else => panic("can't read {line}")

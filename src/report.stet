@@ -9,12 +9,12 @@ const size_column_width = 8
 
 pub data Report { setup: read Setup, functions: [Function] }
 
-pub fn Report.task(self, name: Str, answer: Answer) -> Text {
-  claim if answer is :bounded(chain) { result.starts_with("task {name}: {chain.bytes} bytes\n") }
+pub fn Report.block(self, title: Str, answer: Answer) -> Text {
+  claim if answer is :bounded(chain) { result.starts_with("{title}: {chain.bytes} bytes\n") }
 
   match answer {
     :bounded(chain) => {
-      var text = "task {name}: {chain.bytes} bytes\n"
+      var text = "{title}: {chain.bytes} bytes\n"
       for frame in chain.frames {
         bytes = "{frame.bytes()}".pad_start(size_column_width)
         repeats = if frame.times > 1 { " ({frame.times} x {frame.size})" } else { "" }
@@ -23,7 +23,7 @@ pub fn Report.task(self, name: Str, answer: Answer) -> Text {
 
       text
     }
-    :unknown(path) => "task {name}: unknown, because of {path.map(id => @name(id)).join(" > ")}\n"
+    :unknown(path) => "{title}: unknown, because of {path.map(id => @name(id)).join(" > ")}\n"
   }
 }
 
@@ -36,6 +36,7 @@ fn Report.describe(self, frame: Frame) -> Text {
     :at_peak(id) if @setup.hints.assumed.has(@functions[id].entry) => "{@name(id)} is assumed"
     :at_peak(id) => "{@name(id)} is deepest at {address_text(@functions[id].peak_at)}"
     :entering_handler(id, priority) => "interrupt at priority {priority} enters {@name(id)}"
+    :leaving_stack => "interrupt leaves for another stack"
     :warning_of_limits(id) =>
       "{@name(id)} enters a recursion with several limits, whose frames may not form one chain"
   }

@@ -78,6 +78,11 @@ pub fn random_kernel(edit rng: Rng) -> Firmware {
     firmware.machine.handlers.push((handler, priority))
   }
 
+  for start in Set.of(List.filled_by(rng.below(4), _ => priorities[rng.below(6)])) {
+    firmware.task_file.add("stack s{start} from {start}\n")
+    firmware.machine.stacks.push(start)
+  }
+
   firmware
 }
 

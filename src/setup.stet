@@ -7,9 +7,14 @@ pub data Setup {
   tasks: List<Address> = [],
   interrupts: List<Interrupt> = [],
   hints: Hints = Hints {},
+
+  // The name of each interrupt stack, by the priority that it starts from.
+  interrupt_stacks: Map<Priority, Text> = Map(),
 }
 
 pub data Interrupt { handler: Address, priority: Priority }
+
+pub type Stack = of_task(Address) | from_priority(Priority)
 
 // A mistake in the whole file has no line.
 pub data Error { line_number: Int?, message: Text }
@@ -17,7 +22,12 @@ pub data Error { line_number: Int?, message: Text }
 // A mistake in the line that's being read.
 data Mistake { message: Text }
 
-type Reader { image: read Image, addresses: Map<Text, Address> = Map(), setup: Setup = Setup {} }
+type Reader {
+  image: read Image,
+  addresses: Map<Text, Address> = Map(),
+  stack_starts: Map<Text, Priority> = Map(),
+  setup: Setup = Setup {},
+}
 
 pub fn parse(text: Str, image: Image) -> Setup {
   claim never panics
@@ -66,16 +76,23 @@ table line_break_name(char: Char) -> Str? {
 
 fn Reader.read_name(edit self, words: [Str]) {
   [_, name, where_it_is] = words else fail Mistake { message: "expected `function NAME ADDRESS`" }
-  if name[0].is_digit() or not name.bytes.all(byte => byte is '!'..='~') {
-    fail Mistake { message: "a name has to be printable ASCII, and not start with a digit" }
-  }
-
-  if @addresses.has(name) { fail Mistake { message: "{name} is already defined" } }
+  @check_new_name(name)
   address = @address(where_it_is)
   @addresses[name] = address
 
   // A linker can give one function several names. The first is the one that's printed.
   _ = @setup.names.get_or_insert(address, name)
+}
+
+// Functions and stacks share one set of names.
+fn Reader.check_new_name(self, name: Str) {
+  if name[0].is_digit() or not name.bytes.all(byte => byte is '!'..='~') {
+    fail Mistake { message: "a name has to be printable ASCII, and not start with a digit" }
+  }
+
+  if @addresses.has(name) or @stack_starts.has(name) {
+    fail Mistake { message: "{name} is already defined" }
+  }
 }
 
 fn Reader.read_fact(edit self, words: [Str]) {
@@ -85,6 +102,7 @@ fn Reader.read_fact(edit self, words: [Str]) {
     "targets" => @read_targets(words)
     "limit" => @read_limit(words)
     "assume" => @read_assumption(words)
+    "stack" => @read_stack(words)
     else => fail Mistake { message: "{words[0]} isn't a kind of line" }
   }
 }
@@ -97,8 +115,7 @@ fn Reader.read_task(edit self, words: [Str]) {
 fn Reader.read_interrupt(edit self, words: [Str]) {
   [_, function, level] = words
     else fail Mistake { message: "expected `interrupt FUNCTION PRIORITY`" }
-  priority = count_up_to(max_priority, level)
-    else fail Mistake { message: "a priority has to be from 1 to {max_priority}" }
+  priority = stated_priority(level)
   @setup.interrupts.push(Interrupt { handler: @location(function), priority })
 }
 
@@ -136,6 +153,19 @@ fn Reader.read_assumption(edit self, words: [Str]) {
   @setup.hints.assumed[entry] = bytes
 }
 
+fn Reader.read_stack(edit self, words: [Str]) {
+  [_, name, "from", level] = words
+    else fail Mistake { message: "expected `stack NAME from PRIORITY`" }
+  @check_new_name(name)
+  start = stated_priority(level)
+  if @setup.interrupt_stacks.get(start) is some(other) {
+    fail Mistake { message: "stack {other} already starts from priority {start}" }
+  }
+
+  @stack_starts[name] = start
+  @setup.interrupt_stacks[start] = name
+}
+
 // A place in the code is given by a name or an address.
 fn Reader.location(self, word: Str) -> Address {
   if word[0].is_digit() { return @address(word) }
@@ -150,6 +180,11 @@ fn Reader.address(self, word: Str) -> Address {
   }
 
   number
+}
+
+fn stated_priority(word: Str) -> Priority {
+  count_up_to(max_priority, word)
+    else fail Mistake { message: "a priority has to be from 1 to {max_priority}" }
 }
 
 fn stated_bytes(word: Str) -> StatedBytes {
@@ -169,4 +204,20 @@ fn count_up_to(most: Int, word: Str) -> Int? {
 // A function's name, or its address if it has none.
 pub fn Setup.name(self, entry: Address) -> Text {
   if @names.get(entry) is some(name) { name } else { address_text(entry) }
+}
+
+// Every stack, in the order in which they're reported.
+pub fn Setup.stacks(self) -> List<Stack> {
+  claim every task in @tasks { result.has(:of_task(task)) }
+  claim every start, _ in @interrupt_stacks { result.has(:from_priority(start)) }
+
+  @tasks.map(task => Stack.of_task(task))
+    + @interrupt_stacks.keys().sorted().map(start => Stack.from_priority(start))
+}
+
+pub fn Setup.title(self, stack: Stack) -> Text {
+  match stack {
+    :of_task(entry) => "task {@name(entry)}"
+    :from_priority(start) => "stack {@interrupt_stacks[start]}"
+  }
 }

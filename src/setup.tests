@@ -64,6 +64,15 @@ test mistake_in {
   "assume 0x0 +8"                            => "1: a number of bytes has to be from 4 to 4294967295"
   "assume 0x14 8"                            => "1: 0x14 is unaligned or outside the image"
   "assume 0x0 8\nassume f 8\nfunction f 0x0" => "2: f is already assumed"
+  "task 0x0\nstack from from 1\nstack b from 255" => "none"
+  "stack irq 2"                              => "1: expected `stack NAME from PRIORITY`"
+  "stack irq at 2"                           => "1: expected `stack NAME from PRIORITY`"
+  "stack irq from 0"                         => "1: a priority has to be from 1 to 255"
+  "stack irq from 256"                       => "1: a priority has to be from 1 to 255"
+  "stack 0x0 from 1"                         => "1: a name has to be printable ASCII, and not start with a digit"
+  "stack é from 1"                           => "1: a name has to be printable ASCII, and not start with a digit"
+  "stack f from 1\nfunction f 0x0"           => "1: f is already defined"
+  "stack irq from 1\nstack irq from 2"       => "2: irq is already defined"
   "targets 0x4"                              => "1: expected `targets ADDRESS TARGET...`"
   "targets 0x0 0x4"                          => "1: there's no indirect call or jump at 0x0"
   "targets 0x4 0x0 0x40"                     => "1: 0x40 is unaligned or outside the image"
