@@ -21,8 +21,9 @@ That prints a block like this for each task. The numbers on the left add up to t
           20  interrupt at priority 2 enters tick
            4  tick is deepest at 0x000060
 
-It exits with 0 if every task has a bound, 1 if any is unknown, 2 if the input can't be used, and 3 if
-the output couldn't be written.
+It exits with 0 if every stack has a bound and every size that you gave is enough, 1 if any is
+unknown, 2 if the input can't be used, 3 if the output couldn't be written, and 4 if any size is
+short, even if something is unknown.
 
 ## The task file
 
@@ -35,6 +36,7 @@ the output couldn't be written.
 | `limit FUNCTION COUNT` | The function appears at most COUNT times in one call chain, even counting the times that it left by a tail call. A task and each handler count separately. |
 | `assume FUNCTION BYTES` | The function uses at most BYTES of its caller's stack, including its return address and whatever it calls, and it may return. |
 | `stack NAME from PRIORITY` | Handlers of this priority and above run on the interrupt stack NAME, until the next higher stack's priority. No function or other stack may have that name. |
+| `size WHAT BYTES` | The allocation of a task, by name or address, or of an interrupt stack. |
 
 An address is written as `0x1a0`, and a FUNCTION or a TARGET is a name or an address. BYTES is a
 decimal number from 4 to 2^32 - 1. Lines can be in any order, and `#` starts a comment. Target lists,
@@ -53,6 +55,16 @@ After the tasks, each interrupt stack gets a block with its worst pileup, lowest
 first line has 0 bytes, since that interrupt came on another stack. A stack with no handlers has 0
 bytes and no lines. Any other block, including a task's, ends with 20 bytes for `interrupt leaves for
 another stack` if a handler on another stack can interrupt it.
+
+## Sizes
+
+If you give any sizes, this section comes after the blocks and before any problems. It has a line for
+each block with a size, in the same order.
+
+    sizes:
+      task control: 128 given, 24 short
+      task boot: 64 given, unknown
+      stack irq: 132 given, 0 spare
 
 ## Recursion
 

@@ -1,7 +1,7 @@
 // Puts the steps together, to give an answer for each stack.
 part pileup
 
-import ./chain { Chain, Frame }
+import ./chain { ByteCount, Chain, Frame }
 import ./checked { CheckedBounds, bound_at, run_fits }
 import ./interrupts { Handler }
 import ./isa { Address, Image, Level, Priority, interrupt_entry_size, task_level }
@@ -12,6 +12,10 @@ import ./setup { Interrupt, Setup, Stack }
 // An unknown answer has a series of calls, from the task or a handler, to a function with a
 // problem.
 pub type Answer = bounded(Chain) | unknown(List<FunctionId>)
+
+pub fn Answer.bound(self) -> ByteCount? {
+  if self is :bounded(frames) { frames.bytes } else { none }
+}
 
 // The worst pileup of handlers. Every task has the same share of it, so that's worked out once.
 type Pileup = bounded(handlers: List<Handler>, on_tasks: Chain) | unknown(List<FunctionId>)

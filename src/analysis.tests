@@ -219,3 +219,36 @@ test "an interrupt stack is unknown just as a bounded task would be with no such
     expect if expected is :unknown(_) { answer == expected } else { answer is :bounded(_, _) }
   }
 }
+
+test "sizes add just their own section, and the exit code says whether they're enough" (seed: u32)
+    with scenarios {
+  var rng = random.new(seed)
+  firmware = random_kernel(edit rng)
+  before = main.run_files(firmware.machine.memory, firmware.task_file)
+  (blocks, problems) = before.stdout.cut_text("\nproblems:\n")
+  titles = blocks.split_text("\n\n").map(block => block.cut_text(": ").0)
+
+  var sizes = Map<Text, Int>(), section = "", exit_code = before.exit_code
+  for i, answer in read_answers(firmware, before) {
+    bound: Int? = if answer is :bounded(bytes, _) { bytes } else { none }
+    if not titles[..i].has(titles[i]) and rng.below(3) > 0 {
+      sizes[titles[i]] = ((bound else 100) + rng.between(-1, 2)).clamp(4, 0xffff_ffff)
+    }
+
+    given = sizes.get(titles[i]) else continue
+    var verdict = "unknown"
+    if bound is some(needed) {
+      verdict = "{(given - needed).abs()} {if given < needed { "short" } else { "spare" }}"
+      if given < needed { exit_code = 4 }
+    }
+
+    if section.is_empty() { section.add("\nsizes:\n") }
+    section.add("  {titles[i]}: {given} given, {verdict}\n")
+  }
+
+  var lines = sizes.map((title, given) => "size {title.words().list()[1]} {given}\n")
+  rng.shuffle(edit lines)
+  ending = if problems is some(list) { "\nproblems:\n{list}" } else { "" }
+  expect main.run_files(firmware.machine.memory, lines.join("") + firmware.task_file)
+    == scenarios.CommandResult { exit_code, stdout: "{blocks}{section}{ending}" }
+}

@@ -1,6 +1,7 @@
 import cli
 import io
 import system
+import ./allocation { Allocation }
 import ./analysis
 import ./isa { Image }
 import ./machine
@@ -8,14 +9,19 @@ import ./report { Report }
 import ./setup { Setup, Stack }
 import ./walk
 
-// Bounds each task's stack use, from a Wren processor's IMAGE and a file of TASKS.
+// Bounds each task's stack and each interrupt stack, from a Wren's IMAGE and a file of TASKS.
 //
-// Exits with 0 if every stack has a bound, 1 if any is unknown, and 2 if the input can't be used.
+// Exits with 0 if every stack has a bound and every size is enough, 1 if any is unknown,
+// 2 if the input can't be used, 3 if the output couldn't be written,
+// and 4 if any size is short, even if something is unknown.
 data Options { image: cli.File, tasks: cli.File }
 
 Options is cli.Cli { image as "IMAGE", tasks as "TASKS" }
 
 fn main() -> u8 {
+  // Apart from `--help`, only a report can end with 0.
+  claim if succeeds and result == 0 { read_image never called or print_report returned 0 }
+
   options = cli.read<Options>("stackdepth") catch e { return cli.report(e) }
   image = read_image(options.image) catch e { return complain(2, "{e}") }
   tasks = read_setup(options.tasks, image) catch e {
@@ -28,14 +34,12 @@ fn main() -> u8 {
     }
   }
 
-  is_bounded = print_report(image, tasks) catch e {
+  print_report(image, tasks) catch e {
     return match e {
       walk.TooMuchCode(_) => complain(2, "too much code to follow")
       io.Error(reason) => complain(3, "output was lost: {reason}")
     }
   }
-
-  if is_bounded { 0 } else { 1 }
 }
 
 fn read_image(file: cli.File) -> Image {
@@ -51,8 +55,8 @@ spec fn is_enough(image: Image, tasks: Setup, stack: Stack, bytes: Int) -> Bool 
   machine.is_enough(image, tasks.hints, tasks.interrupts, starts, stack, bytes)
 }
 
-// Returns whether every stack has a bound.
-fn print_report(image: Image, tasks: Setup) -> Bool {
+// Returns the exit code.
+fn print_report(image: Image, tasks: Setup) -> u8 {
   // A number that's reported under a stack's title is enough for that stack.
   claim before Report.block(_, title, answer) {
     any stack in tasks.stacks() {
@@ -61,21 +65,33 @@ fn print_report(image: Image, tasks: Setup) -> Bool {
     }
   }
 
+  // Exit 0 means that every stack's size is enough.
+  claim if succeeds and result == 0 {
+    every stack in tasks.stacks() {
+      if tasks.sizes.get(stack) is some(given) { is_enough(image, tasks, stack, given) }
+    }
+  }
+
   found = analysis.analyze(image, tasks)
   report = Report { setup: tasks, functions: found.functions() }
-  var is_bounded = true
+  var is_bounded = true, allocations = List<Allocation>()
   io.with_stdout(add => {
     for index, stack in tasks.stacks() {
       answer = found.answer(stack)
       if answer is :unknown(_) { is_bounded = false }
+      if tasks.sizes.get(stack) is some(given) {
+        allocations.push(Allocation { stack, given, bound: answer.bound() })
+      }
+
       if index > 0 { add("\n") }
       add(report.block(tasks.title(stack), answer))
     }
 
+    add(report.sizes(allocations))
     add(report.problems())
   })
 
-  is_bounded
+  if allocations.any(it => it.is_short()) { 4 } else if is_bounded { 0 } else { 1 }
 }
 
 fn complain(exit_code: u8, message: Str) -> u8 {

@@ -1,4 +1,5 @@
 // The text that the command prints.
+import ./allocation { Allocation }
 import ./analysis { Answer }
 import ./chain { Frame }
 import ./isa { address_text }
@@ -40,6 +41,24 @@ fn Report.describe(self, frame: Frame) -> Text {
     :warning_of_limits(id) =>
       "{@name(id)} enters a recursion with several limits, whose frames may not form one chain"
   }
+}
+
+// It's empty if no sizes were given.
+pub fn Report.sizes(self, allocations: [Allocation]) -> Text {
+  if allocations.is_empty() { return "" }
+
+  var text = "\nsizes:\n"
+  for it in allocations {
+    verdict = match it.bound {
+      none => "unknown"
+      some(bound) if it.is_short() => "{bound - it.given} short"
+      some(bound) => "{it.given - bound} spare"
+    }
+
+    text.add("  {@setup.title(it.stack)}: {it.given} given, {verdict}\n")
+  }
+
+  text
 }
 
 // Lists every problem, so that they can all be mended at once. It's empty if there are none.

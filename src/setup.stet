@@ -10,6 +10,7 @@ pub data Setup {
 
   // The name of each interrupt stack, by the priority that it starts from.
   interrupt_stacks: Map<Priority, Text> = Map(),
+  sizes: Map<Stack, StatedBytes> = Map(),
 }
 
 pub data Interrupt { handler: Address, priority: Priority }
@@ -26,6 +27,7 @@ type Reader {
   image: read Image,
   addresses: Map<Text, Address> = Map(),
   stack_starts: Map<Text, Priority> = Map(),
+  has_sizes: Bool = false,
   setup: Setup = Setup {},
 }
 
@@ -35,9 +37,14 @@ pub fn parse(text: Str, image: Image) -> Setup {
 
   var reader = Reader { image }
 
-  // Names are read first, so that the order of the lines doesn't matter.
+  // Names are read first and sizes last, so that the order of the lines doesn't matter.
   each_line(text, words => if words[0] == "function" { reader.read_name(words) })
   each_line(text, words => if words[0] != "function" { reader.read_fact(words) })
+  if reader.has_sizes {
+    tasks = Set.of(reader.setup.tasks)
+    each_line(text, words => if words[0] == "size" { reader.read_size(words, tasks) })
+  }
+
   if reader.setup.tasks.is_empty() { fail Error { line_number: none, message: "there's no task" } }
 
   take reader.setup
@@ -103,6 +110,7 @@ fn Reader.read_fact(edit self, words: [Str]) {
     "limit" => @read_limit(words)
     "assume" => @read_assumption(words)
     "stack" => @read_stack(words)
+    "size" => @has_sizes = true
     else => fail Mistake { message: "{words[0]} isn't a kind of line" }
   }
 }
@@ -164,6 +172,21 @@ fn Reader.read_stack(edit self, words: [Str]) {
 
   @stack_starts[name] = start
   @setup.interrupt_stacks[start] = name
+}
+
+fn Reader.read_size(edit self, words: [Str], tasks: Set<Address>) {
+  [_, what, amount] = words else fail Mistake { message: "expected `size WHAT BYTES`" }
+  bytes = stated_bytes(amount)
+  stack = @stack(what, tasks)
+    else fail Mistake { message: "{what} isn't a task or an interrupt stack" }
+  if @setup.sizes.has(stack) { fail Mistake { message: "{what} already has a size" } }
+  @setup.sizes[stack] = bytes
+}
+
+fn Reader.stack(self, word: Str, tasks: Set<Address>) -> Stack? {
+  if @stack_starts.get(word) is some(start) { return :from_priority(start) }
+  entry = if word[0].is_digit() { @address(word) } else { try @addresses.get(word) }
+  if tasks.has(entry) { :of_task(entry) } else { none }
 }
 
 // A place in the code is given by a name or an address.

@@ -73,6 +73,14 @@ test mistake_in {
   "stack é from 1"                           => "1: a name has to be printable ASCII, and not start with a digit"
   "stack f from 1\nfunction f 0x0"           => "1: f is already defined"
   "stack irq from 1\nstack irq from 2"       => "2: irq is already defined"
+  "size irq 4\nsize 0x0 4294967295\ntask 0x0\nstack irq from 1" => "none"
+  "size 0x0"                                 => "1: expected `size WHAT BYTES`"
+  "task 0x0\nsize 0x0 3"                     => "2: a number of bytes has to be from 4 to 4294967295"
+  "task 0x0\nsize 0x0 4294967296"            => "2: a number of bytes has to be from 4 to 4294967295"
+  "task 0x0\nsize irq 8"                     => "2: irq isn't a task or an interrupt stack"
+  "stack irq from 4\nsize 0x4 8"             => "2: 0x4 isn't a task or an interrupt stack"
+  "stack s from 1\nsize s 8\nsize s 8"       => "3: s already has a size"
+  "function f 0x0\ntask f\nsize f 8\nsize 0x00 9" => "4: 0x00 already has a size"
   "targets 0x4"                              => "1: expected `targets ADDRESS TARGET...`"
   "targets 0x0 0x4"                          => "1: there's no indirect call or jump at 0x0"
   "targets 0x4 0x0 0x40"                     => "1: 0x40 is unaligned or outside the image"
