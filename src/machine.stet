@@ -213,6 +213,27 @@ pub spec fn is_enough(
   }
 }
 
+pub proof fn more_is_enough(
+  image: Image,
+  hints: Hints,
+  sources: [Interrupt],
+  starts: [Priority],
+  stack: Stack,
+  bytes: Int,
+  more: Int,
+) {
+  require is_enough(image, hints, sources, starts, stack, bytes)
+  claim if more >= bytes { is_enough(image, hints, sources, starts, stack, more) }
+
+  prove every moment: Snapshot {
+    if more >= bytes and can_nest(sources, moment.handlers.map(it => it.source)) {
+      snapshot_fits(image, hints, starts, stack, moment, more)
+    }
+  } by {
+    prove snapshot_fits(image, hints, starts, stack, moment, bytes)
+  }
+}
+
 // A task has nothing on an interrupt stack, so there it doesn't matter what the task is doing.
 pub spec fn snapshot_fits(
   image: Image,

@@ -55,6 +55,12 @@ spec fn is_enough(image: Image, tasks: Setup, stack: Stack, bytes: Int) -> Bool 
   machine.is_enough(image, tasks.hints, tasks.interrupts, starts, stack, bytes)
 }
 
+spec fn are_sizes_enough(image: Image, tasks: Setup, stacks: [Stack]) -> Bool {
+  every stack in stacks {
+    if tasks.sizes.get(stack) is some(given) { is_enough(image, tasks, stack, given) }
+  }
+}
+
 // Returns the exit code.
 fn print_report(image: Image, tasks: Setup) -> u8 {
   // A number that's reported under a stack's title is enough for that stack.
@@ -66,31 +72,42 @@ fn print_report(image: Image, tasks: Setup) -> u8 {
   }
 
   // Exit 0 means that every stack's size is enough.
-  claim if succeeds and result == 0 {
-    every stack in tasks.stacks() {
-      if tasks.sizes.get(stack) is some(given) { is_enough(image, tasks, stack, given) }
-    }
-  }
+  claim if succeeds and result == 0 { are_sizes_enough(image, tasks, tasks.stacks()) }
+
+  stacks = tasks.stacks()
+  var exit_code: u8 = 1
+  io.with_stdout(add => { exit_code = write_report(image, tasks, stacks, add) })
+  exit_code
+}
+
+fn write_report(image: Image, tasks: Setup, stacks: [Stack], add: fn([u8]) fails io.Error) -> u8 {
+  claim if succeeds and result == 0 { are_sizes_enough(image, tasks, stacks) }
 
   found = analysis.analyze(image, tasks)
   report = Report { setup: tasks, functions: found.functions() }
   var is_bounded = true, allocations = List<Allocation>()
-  io.with_stdout(add => {
-    for index, stack in tasks.stacks() {
-      answer = found.answer(stack)
-      if answer is :unknown(_) { is_bounded = false }
-      if tasks.sizes.get(stack) is some(given) {
-        allocations.push(Allocation { stack, given, bound: answer.bound() })
-      }
-
-      if index > 0 { add("\n") }
-      add(report.block(tasks.title(stack), answer))
+  for index, stack in stacks {
+    invariant if is_bounded and not allocations.any(it => it.is_short()) {
+      are_sizes_enough(image, tasks, stacks[..index])
     }
 
-    add(report.sizes(allocations))
-    add(report.problems())
-  })
+    answer = found.answer(stack)
+    if answer is :unknown(_) { is_bounded = false }
+    if tasks.sizes.get(stack) is some(given) {
+      allocations.push(Allocation { stack, given, bound: answer.bound() })
+      if answer.bound() is some(bound) {
+        proof machine.more_is_enough(
+          image, tasks.hints, tasks.interrupts, found.starts, stack, bound, given,
+        )
+      }
+    }
 
+    if index > 0 { add("\n") }
+    add(report.block(tasks.title(stack), answer))
+  }
+
+  add(report.sizes(allocations))
+  add(report.problems())
   if allocations.any(it => it.is_short()) { 4 } else if is_bounded { 0 } else { 1 }
 }
 
