@@ -66,6 +66,51 @@ each block with a size, in the same order.
       task boot: 64 given, unknown
       stack irq: 132 given, 0 spare
 
+## An example with a kernel
+
+Apart from its `function` lines, examples/kernel.tasks says:
+
+    task control
+    task idle
+    assume yield 36  # The context switch has a setsp.
+
+    interrupt uart 2
+    interrupt adc 3
+    stack irq from 2
+
+    size control 128
+    size idle 56
+    size irq 132
+
+Run it like this:
+
+    sed 's/#.*//' examples/kernel.hex | xxd -r -p > tmp/kernel.bin
+    tmp/main tmp/kernel.bin examples/kernel.tasks
+
+It exits with 4, because idle's stack has too little room for an interrupt's 20 bytes.
+
+    task control: 96 bytes
+          12  control calls parse at 0x000004
+          64  parse is deepest at 0x000018
+          20  interrupt leaves for another stack
+
+    task idle: 60 bytes
+           4  idle calls yield at 0x000010
+          36  yield is assumed
+          20  interrupt leaves for another stack
+
+    stack irq: 132 bytes
+           0  interrupt at priority 2 enters uart
+          20  uart calls parse at 0x000038
+          64  parse is deepest at 0x000018
+          20  interrupt at priority 3 enters adc
+          28  adc is deepest at 0x000044
+
+    sizes:
+      task control: 128 given, 32 spare
+      task idle: 56 given, 4 short
+      stack irq: 132 given, 0 spare
+
 ## Recursion
 
 Every cycle of calls needs a limit on one of its functions. Functions that all lead to each other

@@ -1,5 +1,5 @@
 #!/bin/sh
-# Runs README.md's example through the built program, $PROGRAM, and tries its other exit codes.
+# Runs README.md's examples through the built program, $PROGRAM, and tries its other exit codes.
 set -eu
 examples=$(dirname "$0")/../examples
 
@@ -23,3 +23,8 @@ grep -qx '  0x000028 in parse: a recursive call has no limit' out
 
 expect_exit 2 out "$examples/logger.tasks" logger.bin
 if [ -e /dev/full ]; then expect_exit 3 /dev/full logger.bin "$examples/logger.tasks"; fi
+
+sed 's/#.*//' "$examples/kernel.hex" | xxd -r -p > kernel.bin
+expect_exit 4 out kernel.bin "$examples/kernel.tasks"
+diff "$examples/kernel.out" out
+if [ -e /dev/full ]; then expect_exit 3 /dev/full kernel.bin "$examples/kernel.tasks"; fi
