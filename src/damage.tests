@@ -2,13 +2,13 @@
 import random { Rng }
 import server/scenarios { CommandResult }
 import ./main
-import ./samples { random_code }
+import ./samples { random_code, random_kernel }
 
 const files_per_seed = 10
 
 // Words that are at the edge of what a task file allows, or just past it.
 const odd_words = """
-  # function task interrupt targets limit i0 i99 é \u{feff} \u{0} \u{1b}[2J
+  # function task interrupt targets limit assume stack from size i0 i99 é \u{feff} \u{0} \u{1b}[2J
   0 1 -1 +1 255 256 4294967295 4294967296 9223372036854775807 9223372036854775808
   0x 0x0 0x2 0X4 0x-4 0xfffffc 0x1000000 0x7ffffffffffffffc 0xfffffffffffffffc
   """
@@ -49,14 +49,23 @@ fn expect_answers_or_reason(result: CommandResult, task_file: [u8]) {
 
   titles = result.stdout.lines().filter(line => line.starts_with("task "))
   expect titles.size == text.lines().count(line => line.words().first() == "task")
-  expect result.exit_code == if titles.any(title => title.contains(": unknown, ")) { 1 } else { 0 }
+  is_unknown = titles.any(title => title.contains(": unknown, "))
+  is_short =
+    result.stdout.lines().any(line => line.contains(" given, ") and line.ends_with(" short"))
+  expect result.exit_code == if is_short { 4 } else if is_unknown { 1 } else { 0 }
   expect result.stderr == ""
 }
 
 test "a damaged task file or image gets answers or a reason" (seed: u32) with scenarios {
   var rng = random.new(seed)
+  has_kernel = each(false, true)
   for _ in 0..files_per_seed {
-    firmware = random_code(edit rng).build()
+    var firmware = if has_kernel { random_kernel(edit rng) } else { random_code(edit rng).build() }
+    if has_kernel {
+      firmware.task_file.add("size 0x{firmware.tasks[0].hex(1)} 100\n")
+      for start in firmware.machine.stacks { firmware.task_file.add("size s{start} 100\n") }
+    }
+
     var image = copy firmware.machine.memory, tasks = copy firmware.task_file.bytes
     match rng.below(3) {
       0 => tasks = with_odd_word(edit rng, firmware.task_file).into_bytes()
