@@ -2,7 +2,7 @@
 
 Bounds each task's stack use from its machine code, for an invented processor called the Wren. It
 allows for calls, tail calls, limited recursion and interrupts that nest by priority, and prints the
-call chain responsible.
+call chain responsible. It also bounds interrupt stacks, and checks the sizes that you've allocated.
 
     stet build
     sed 's/#.*//' examples/logger.hex | xxd -r -p > tmp/logger.bin
@@ -173,29 +173,34 @@ go either way, and stores are assumed not to overwrite code or return addresses.
 
 ## What's proved, checked and tested
 
-The proofs start from the image's bytes, and from the tasks, handlers, targets and limits as they were
-read. They're about src/machine.stet, which says in full how the processor runs and what it means for
-a stack to be enough.
+The proofs start from the image's bytes, and from the task file's lines as they were read. They're
+about src/machine.stet, which says in full how the processor runs and what it means for a stack to be
+enough. There an assumed function does just what you stated: it uses any amount up to its bytes, and
+may return. A handler keeps its priority until it returns, even through a context switch.
 
 **Proved, by way of checks on every run**
 
 The walk that finds the frames and calls isn't proved right, and nor is the solver that adds them up.
 Their results are checked on every run, and the proof is that whatever passes is safe. If a check
-failed, the command would stop with a panic and print no number for that task. That they always pass
+failed, the command would stop with a panic and print no number for that stack. That they always pass
 is only tested.
-- A task's number is enough for it on every path that keeps to the limits and target lists, with any
-  nesting of handlers on top, each at any point of its own code. The model takes it as given that a
-  handler which has returned leaves the stack as it found it. This holds however many limits a
-  recursion has, and whether or not it's searched.
-- If a task gets a number, neither it nor a handler can reach a word that isn't an instruction, a bad
-  destination, a `setsp`, an indirect call or jump with no target list, or a `ret`, `tail` or pop that
-  mistreats the return address.
-- A task's number is exactly its own bound plus the heaviest nesting of handlers, each with its bound
-  and 20 bytes, and no two of the same priority. It's unknown exactly when the task or a handler is.
+- The number for a task or an interrupt stack is enough on every path that keeps to the limits, target
+  lists and assumptions, with any nesting of handlers, each at any point of its own code. The model
+  takes it as given that a handler which has returned leaves the stacks as it found them, and that a
+  task, even an unknown one, keeps to its own stack. This holds however many limits a recursion has,
+  and whether or not it's searched.
+- If a report ends with exit 0, the size given for each task and interrupt stack is enough in that
+  same sense. The text of the sizes, and when the exit is 1 or 4, are only tested.
+- If a stack gets a number, neither its task nor any handler can reach, outside an assumed function, a
+  word that isn't an instruction, a bad destination, a `setsp`, an indirect call or jump with no
+  target list, or a `ret`, `tail` or pop that mistreats the return address.
+- A stack's number is exactly its task's bound, if it has a task, plus the most that any nesting of
+  handlers puts on that stack, each with its bound, and no two of the same priority. So it has no
+  bytes that can only go on another. It's unknown exactly when its task or any handler is.
   That a function's own bound is no higher than it has to be is only tested, and so is when a
   function is unknown for other reasons than those above, such as a cycle of tail calls.
-- The frames of a task's chain add up to its number, and the first line of its report gives that
-  number under its name. The text of the other lines, and writing it all out, are only tested.
+- The frames of each block add up to its number, and its first line gives that number under its title.
+  The text of the title and the other lines, and writing it all out, are only tested.
 
 The walk's check also refuses a function that's listed twice.
 
@@ -215,6 +220,9 @@ The walk's check also refuses a function that's listed twice.
   exactly if there are no limits. With limits it does so if the chain has no warning, and each call
   can be skipped without skipping any other code. A well-formed program is unknown exactly when it can
   reach a cycle with no limit.
+- With random assumptions and interrupt stacks, the emulator never goes over any stack's bound, and
+  meets it exactly if there are no limits. An interrupt stack is unknown just as a bounded task would
+  be. Sizes just below, at and above each bound get the right lines and exit code.
 - The emulator confirms each printed frame's size, address and callee. The frames form one call chain
   that keeps the limits, except in a recursion that the chain warns of, which has to be above the
   ceiling. In one that's searched, each call has one line, in an order in which a chain first makes
@@ -231,6 +239,7 @@ The walk's check also refuses a function that's listed twice.
 - Full images of 16 MiB. On four cores, one with 130,000 functions took 0.25 s and 150 MB, of which
   the walk's check costs 0.07 s and 40 MB. The worst of test/large.py, a cycle through two million
   functions, took 2 to 3 s and 1.3 GB.
+- Two million assumed functions, and 255 interrupt stacks with 255,000 handlers, tasks and sizes.
 - Searches and shared code at their limits. Twenty searches with a size of 1,000,000 took 0.5 s and
   330 MB. Following 20,000,000 of shared code, to an answer or a refusal, took 3 to 4 s and 0.9 GB if
   it was all `work`. The worst that was tried, with a problem at every instruction, took 9 s and 1.9 GB.
