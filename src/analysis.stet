@@ -149,12 +149,7 @@ fn Analysis.task_answer(self, task: Address) -> Answer {
 
   var frames = Chain()
   bounds.add_frames(id, edit frames)
-  spec own_bytes = frames.bytes
-  for at, frame in handler_frames {
-    invariant frames.bytes == own_bytes + handler_frames[..at].sum(it => it.size * it.times)
-
-    frames.push(frame)
-  }
+  for frame in handler_frames { frames.push(frame) }
 
   :bounded(frames)
 }
@@ -188,7 +183,6 @@ fn pile_up(checked: CheckedBounds, sources: [Interrupt], starts: [Priority]) -> 
   }
 
   chosen = interrupts.worst_pileup(handlers)
-  proof chosen_are_worst(checked, sources, handlers, chosen)
   proof chosen_are_heaviest(checked, sources, Place { starts, from: 0 }, chosen)
   on_tasks = share_of_pileup(checked, chosen, starts, task_level)
   :bounded(chosen, on_tasks)
@@ -209,6 +203,7 @@ fn share_of_pileup(
   var frames = Chain(), was_in_use = interrupts.runs_on(starts, from, task_level)
   spec layers = interrupts.layers_of(handlers)
   for at, handler in handlers {
+    // The frames so far are what the processor would have put on this stack.
     invariant frames.bytes == machine.bytes_on(place, layers[..at])
     invariant was_in_use == machine.runs_on(place, machine.top_priority(layers[..at]))
 

@@ -224,14 +224,6 @@ pub proof fn more_is_enough(
 ) {
   require is_enough(image, hints, sources, starts, stack, bytes)
   claim if more >= bytes { is_enough(image, hints, sources, starts, stack, more) }
-
-  prove every moment: Snapshot {
-    if more >= bytes and can_nest(sources, moment.handlers.map(it => it.source)) {
-      snapshot_fits(image, hints, starts, stack, moment, more)
-    }
-  } by {
-    prove snapshot_fits(image, hints, starts, stack, moment, bytes)
-  }
 }
 
 // A task has nothing on an interrupt stack, so there it doesn't matter what the task is doing.

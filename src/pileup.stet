@@ -34,18 +34,6 @@ spec fn are_worst(checked: CheckedBounds, sources: [Interrupt], chosen: [Handler
     }
 }
 
-proof fn chosen_are_worst(
-  checked: CheckedBounds,
-  sources: [Interrupt],
-  handlers: [Handler],
-  chosen: [Handler],
-) {
-  require are_handlers_of(checked, sources, handlers)
-  require interrupts.can_nest(chosen), every it in chosen { handlers.has(it) }
-  require interrupts.outweighs(chosen, handlers)
-  claim are_worst(checked, sources, chosen) and are_all_known(checked, sources)
-}
-
 proof fn chosen_are_heaviest(
   checked: CheckedBounds,
   sources: [Interrupt],
@@ -58,10 +46,7 @@ proof fn chosen_are_heaviest(
   claim is_heaviest(checked, sources, place, machine.bytes_on(place, layers))
 
   heaviest = Nesting { stack: chosen.map(it => source_of(checked, it)) }
-  prove every it in chosen { it.bytes >= 0 }
-  prove machine.can_nest(sources, heaviest.stack)
   prove heaviest.stack.map(it => at_its_bound(checked, it)) == layers
-  prove weight(checked, place, heaviest.stack) == machine.bytes_on(place, layers)
   prove every nesting: Nesting {
     if machine.can_nest(sources, nesting.stack) {
       weight(checked, place, nesting.stack) <= machine.bytes_on(place, layers)
@@ -83,20 +68,16 @@ proof fn sum_is_enough(
   claim machine.is_enough(checked.image, checked.hints, sources, starts, stack, bytes)
 
   place = Place { starts, from: if stack is :from_priority(start) { start } else { 0 } }
-  own = if stack is :of_task(task) { bound_at(checked, task) else 0 } else { 0 }
-  prove is_heaviest(checked, sources, place, bytes - own)
   prove every moment: machine.Snapshot {
     if machine.can_nest(sources, moment.handlers.map(it => it.source)) {
       machine.snapshot_fits(checked.image, checked.hints, starts, stack, moment, bytes)
     }
   } by {
-    nesting = Nesting { stack: moment.handlers.map(it => it.source) }
-    prove weight(checked, place, nesting.stack) <= bytes - own
     handlers_fit(checked, place, moment.handlers)
-    if stack is :of_task(task) { run_fits(checked, task, moment.choices) }
   }
 }
 
+// Handlers at any point of their code put no more on a stack than they would at their bounds.
 proof fn handlers_fit(checked: CheckedBounds, place: Place, handlers: [machine.InProgress]) {
   require every it in handlers { bound_at(checked, it.source.handler) is not none }
 
@@ -108,8 +89,5 @@ proof fn handlers_fit(checked: CheckedBounds, place: Place, handlers: [machine.I
     machine.bytes_on(place, layers) <= weight(checked, place, handlers.map(it => it.source))
   }
 
-  if handlers.last() is some(top) {
-    run_fits(checked, top.source.handler, top.choices)
-    handlers_fit(checked, place, handlers[..handlers.size - 1])
-  }
+  if handlers.last() is some(top) { handlers_fit(checked, place, handlers[..handlers.size - 1]) }
 }

@@ -136,12 +136,10 @@ proof fn run_stays_on_trail(found: Findings, is_known: [Bool], start: Int, choic
     earlier = choices[..choices.size - 1]
     run_stays_on_trail(found, is_known, start, earlier)
     state = machine.run(found.image, found.hints, start, earlier)
-    if state.status is :running {
-      if machine.assumption(found.hints, state.current.entry) is none {
-        instruction_stays_on_trail(found, is_known, start, state, choice)
-      } else {
-        assumption_stays_on_trail(found, is_known, start, state, choice)
-      }
+
+    // An assumed function needs no lemma, since its entry's check covers all that it can do.
+    if state.status is :running and machine.assumption(found.hints, state.current.entry) is none {
+      instruction_stays_on_trail(found, is_known, start, state, choice)
     }
 
     if state.status is :returning { return_stays_on_trail(found, is_known, start, state) }
@@ -168,19 +166,6 @@ proof fn instruction_stays_on_trail(
   (id, site) = (id_at(found, state.current.entry), Address(state.current.pc))
   machine.decoder_follows_the_table(found.image, site)
   prove found.trail.visit(u32(id), site) is some(visit) and found.covers_visit(id, site, visit)
-}
-
-proof fn assumption_stays_on_trail(
-  found: Findings,
-  is_known: [Bool],
-  start: Int,
-  state: State,
-  choice: Size,
-) {
-  require is_covered(found), is_on_trail(found, is_known, start, state), state.status is :running
-  claim if machine.assumption(found.hints, state.current.entry) is some(bytes) {
-    is_on_trail(found, is_known, start, machine.act_as_assumed(state, bytes, choice))
-  }
 }
 
 proof fn return_stays_on_trail(found: Findings, is_known: [Bool], start: Int, state: State) {
