@@ -1,10 +1,9 @@
 # Notes
 
 ## Open questions
-- **Can a context switch let a handler be interrupted at its own priority, or a lower one?** `assume`
-  only speaks of bytes, so here a handler keeps its priority until it returns, even inside an assumed
-  function. A kernel that switches tasks while a handler's frames are still on an interrupt stack, and
-  then takes more interrupts on top of them, can need more than is reported.
+- **Should `--only` narrow the exit code too?** Its ticket only speaks of the report, and rule 9 says
+  that exit 0 means every size is enough. So the exit code is the full report's, and can be 4 or 1
+  because of a stack that isn't shown. Only a run without the option says which.
 
 ## Rules that must always hold
 1. If what I've stated is true, and every stack has its reported bytes, none overflows, whichever path
@@ -22,6 +21,8 @@
    chain that keeps every limit.
 8. Adding a limit never raises a bound, unless the new report warns.
 9. Exit 0 means that every size I gave is enough.
+10. With `--only`, every line of a chosen stack's block, and of its size, is exactly as in the full
+    report. Without it, I get the full report.
 
 ## Other rules
 - Paths that meet with different amounts on the stack make the answer unknown, even where there's a bound, as in `branch a; reserve 4; a: halt`.
@@ -29,6 +30,7 @@
 - A limit counts appearances that left by a tail call, though their frames are gone.
 - Two functions that share a call each keep their own line.
 - Handlers below every interrupt stack run on the stack of the task that they interrupt, so every task pays for their whole pileup.
+- A handler keeps its priority until it returns, even inside an assumed function, and an `assume` line states that too.
 - The code after a call only counts if the callee has a path that returns, even one that the limits rule out. So with `limit f 1`, what comes after f's call of itself still counts.
 - Code that no task or handler can reach is never read, so it can hold anything.
 - A function starts wherever a task, a handler, a `call` or a `tail` goes. A `function` line only names it.
@@ -42,4 +44,6 @@
 - An assumed function has to start at a word of the image, like any other, though that word can hold anything. An `assume` for a function that nothing enters changes nothing, and nor does a limit on an assumed one.
 - A task that's listed twice has two blocks, so its one size gets two lines.
 - A name that a stack and a function share is refused at the stack's line, whichever comes first.
+- With `--only`, the stacks that aren't shown still count toward the limits on searches and on code to follow, and a mistake in their lines is still refused.
+- A mistake in the task file is reported before a wrong `--only`. Of several wrong ones, the first is named. One that's empty, or a malformed address, gets the same message as any other.
 - If the reader of the output goes away, the command ends quietly with 141.

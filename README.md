@@ -46,6 +46,10 @@ An assumed function can be a task, a handler, or the callee of any call or tail 
 reads none of its code, so it has no problems, joins no recursion and adds no code to follow. Another
 function that jumps or runs into that code is still followed.
 
+A handler keeps its priority until it returns, even inside an assumed function, and an `assume` line
+states that too. A kernel which lowers the priority while a handler's frames are still on a stack
+isn't covered.
+
 ## Interrupt stacks
 
 Handlers below every interrupt stack run on the task's. An interrupt's 20 bytes go on the stack that
