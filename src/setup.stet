@@ -11,6 +11,10 @@ pub data Setup {
   // The name of each interrupt stack, by the priority that it starts from.
   interrupt_stacks: Map<Priority, Text> = Map(),
   sizes: Map<Stack, StatedBytes> = Map(),
+
+  // What each name of a function or an interrupt stack stands for.
+  addresses: Map<Text, Address> = Map(),
+  stack_starts: Map<Text, Priority> = Map(),
 }
 
 pub data Interrupt { handler: Address, priority: Priority }
@@ -23,13 +27,7 @@ pub data Error { line_number: Int?, message: Text }
 // A mistake in the line that's being read.
 data Mistake { message: Text }
 
-type Reader {
-  image: read Image,
-  addresses: Map<Text, Address> = Map(),
-  stack_starts: Map<Text, Priority> = Map(),
-  has_sizes: Bool = false,
-  setup: Setup = Setup {},
-}
+type Reader { image: read Image, has_sizes: Bool = false, setup: Setup = Setup {} }
 
 pub fn parse(text: Str, image: Image) -> Setup {
   claim never panics
@@ -85,7 +83,7 @@ fn Reader.read_name(edit self, words: [Str]) {
   [_, name, where_it_is] = words else fail Mistake { message: "expected `function NAME ADDRESS`" }
   @check_new_name(name)
   address = @address(where_it_is)
-  @addresses[name] = address
+  @setup.addresses[name] = address
 
   // A linker can give one function several names. The first is the one that's printed.
   _ = @setup.names.get_or_insert(address, name)
@@ -97,7 +95,7 @@ fn Reader.check_new_name(self, name: Str) {
     fail Mistake { message: "a name has to be printable ASCII, and not start with a digit" }
   }
 
-  if @addresses.has(name) or @stack_starts.has(name) {
+  if @setup.addresses.has(name) or @setup.stack_starts.has(name) {
     fail Mistake { message: "{name} is already defined" }
   }
 }
@@ -170,40 +168,36 @@ fn Reader.read_stack(edit self, words: [Str]) {
     fail Mistake { message: "stack {other} already starts from priority {start}" }
   }
 
-  @stack_starts[name] = start
+  @setup.stack_starts[name] = start
   @setup.interrupt_stacks[start] = name
 }
 
 fn Reader.read_size(edit self, words: [Str], tasks: Set<Address>) {
   [_, what, amount] = words else fail Mistake { message: "expected `size WHAT BYTES`" }
   bytes = stated_bytes(amount)
-  stack = @stack(what, tasks)
+  if what[0].is_digit() { _ = @address(what) }  // A bad address has its own message.
+  stack = @setup.find_stack(what, tasks)
     else fail Mistake { message: "{what} isn't a task or an interrupt stack" }
   if @setup.sizes.has(stack) { fail Mistake { message: "{what} already has a size" } }
   @setup.sizes[stack] = bytes
 }
 
-fn Reader.stack(self, word: Str, tasks: Set<Address>) -> Stack? {
-  if @stack_starts.get(word) is some(start) { return :from_priority(start) }
-  entry = if word[0].is_digit() { @address(word) } else { try @addresses.get(word) }
-  if tasks.has(entry) { :of_task(entry) } else { none }
-}
-
 // A place in the code is given by a name or an address.
 fn Reader.location(self, word: Str) -> Address {
   if word[0].is_digit() { return @address(word) }
-  @addresses.get(word) else fail Mistake { message: "no function is named {word}" }
+  @setup.addresses.get(word) else fail Mistake { message: "no function is named {word}" }
 }
 
 fn Reader.address(self, word: Str) -> Address {
-  number = word.strip_prefix("0x")?.parse_digits(16)
-    else fail Mistake { message: "{word} isn't an address, such as 0x1a0" }
+  number = hex_number(word) else fail Mistake { message: "{word} isn't an address, such as 0x1a0" }
   if not @image.has_word(number) {
     fail Mistake { message: "{word} is unaligned or outside the image" }
   }
 
   number
 }
+
+fn hex_number(word: Str) -> Int? { word.strip_prefix("0x")?.parse_digits(16) }
 
 fn stated_priority(word: Str) -> Priority {
   count_up_to(max_priority, word)
@@ -236,6 +230,14 @@ pub fn Setup.stacks(self) -> List<Stack> {
 
   @tasks.map(task => Stack.of_task(task))
     + @interrupt_stacks.keys().sorted().map(start => Stack.from_priority(start))
+}
+
+// Finds a task by any of its names or its address, or an interrupt stack by its name. `tasks` is
+// the set of this setup's tasks, which the caller makes once for all its words.
+pub fn Setup.find_stack(self, word: Str, tasks: Set<Address>) -> Stack? {
+  if @stack_starts.get(word) is some(start) { return :from_priority(start) }
+  entry = @addresses.get(word) else try Address.of(try hex_number(word))
+  if tasks.has(entry) { :of_task(entry) } else { none }
 }
 
 pub fn Setup.title(self, stack: Stack) -> Text {

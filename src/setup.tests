@@ -21,6 +21,16 @@ test "a function with two names is printed by the first" {
   expect setup.tasks == [4] and setup.name(4) == "a"
 }
 
+test "a stack is found by any name or address, and by no other word" {
+  setup = setup_of("function a 0xc\nfunction b 0xc\nfunction f 0x4\ntask a\nstack irq from 4")
+  tasks = Set.of(setup.tasks)
+  expect setup.find_stack(each("a", "b", "0xc", "0x00000C"), tasks) == Stack.of_task(12)
+  expect setup.find_stack("irq", tasks) == Stack.from_priority(4)
+  for word in ["f", "0x4", "4", "12", "A", "", "0x", "0xd", "0x100000c", "0x1000000000000000c"] {
+    expect setup.find_stack(word, tasks) is none
+  }
+}
+
 test "a handler may serve several priorities" {
   expect setup_of("task 0x0\ninterrupt 0x4 255\ninterrupt 0x4 1").interrupts
     == [Interrupt { handler: 4, priority: 255 }, Interrupt { handler: 4, priority: 1 }]
@@ -79,6 +89,8 @@ test mistake_in {
   "task 0x0\nsize 0x0 4294967296"            => "2: a number of bytes has to be from 4 to 4294967295"
   "task 0x0\nsize irq 8"                     => "2: irq isn't a task or an interrupt stack"
   "stack irq from 4\nsize 0x4 8"             => "2: 0x4 isn't a task or an interrupt stack"
+  "task 0x0\nsize 0 8"                       => "2: 0 isn't an address, such as 0x1a0"
+  "task 0x0\nsize 0x2 8"                     => "2: 0x2 is unaligned or outside the image"
   "stack s from 1\nsize s 8\nsize s 8"       => "3: s already has a size"
   "function f 0x0\ntask f\nsize f 8\nsize 0x00 9" => "4: 0x00 already has a size"
   "targets 0x4"                              => "1: expected `targets ADDRESS TARGET...`"
