@@ -3,6 +3,7 @@ import io
 import system
 import ./allocation { Allocation }
 import ./analysis
+import ./choice { Choice }
 import ./isa { Image }
 import ./machine
 import ./report { Report }
@@ -14,9 +15,14 @@ import ./walk
 // Exits with 0 if every stack has a bound and every size is enough, 1 if any is unknown,
 // 2 if the input can't be used, 3 if the output couldn't be written,
 // and 4 if any size is short, even if something is unknown.
-data Options { image: cli.File, tasks: cli.File }
+// The exit code covers every stack, even those that --only leaves out.
+data Options {
+  image: cli.File,
+  tasks: cli.File,
+  only: List<cli.AnyText>,  // show only this task, by name or address, or this interrupt stack
+}
 
-Options is cli.Cli { image as "IMAGE", tasks as "TASKS" }
+Options is cli.Cli { image as "IMAGE", tasks as "TASKS", only as "--only WHAT" }
 
 fn main() -> u8 {
   // Apart from `--help`, only a report can end with 0.
@@ -34,7 +40,11 @@ fn main() -> u8 {
     }
   }
 
-  print_report(image, tasks) catch e {
+  shown = Choice(tasks, options.only.map(it => it.text())) catch e {
+    return complain(2, "{e.word} isn't a task or an interrupt stack")
+  }
+
+  print_report(image, tasks, shown) catch e {
     return match e {
       walk.TooMuchCode(_) => complain(2, "too much code to follow")
       io.Error(reason) => complain(3, "output was lost: {reason}")
@@ -62,7 +72,7 @@ spec fn are_sizes_enough(image: Image, tasks: Setup, stacks: [Stack]) -> Bool {
 }
 
 // Returns the exit code.
-fn print_report(image: Image, tasks: Setup) -> u8 {
+fn print_report(image: Image, tasks: Setup, shown: Choice) -> u8 {
   // A number that's reported under a stack's title is enough for that stack.
   claim before Report.block(_, title, answer) {
     any stack in tasks.stacks() {
@@ -71,21 +81,29 @@ fn print_report(image: Image, tasks: Setup) -> u8 {
     }
   }
 
-  // Exit 0 means that every stack's size is enough.
+  // Exit 0 means that every stack's size is enough, whichever stacks are shown.
   claim if succeeds and result == 0 { are_sizes_enough(image, tasks, tasks.stacks()) }
 
   stacks = tasks.stacks()
   var exit_code: u8 = 1
-  io.with_stdout(add => { exit_code = write_report(image, tasks, stacks, add) })
+  io.with_stdout(add => { exit_code = write_report(image, tasks, stacks, shown, add) })
   exit_code
 }
 
-fn write_report(image: Image, tasks: Setup, stacks: [Stack], add: fn([u8]) fails io.Error) -> u8 {
+fn write_report(
+  image: Image,
+  tasks: Setup,
+  stacks: [Stack],
+  shown: Choice,
+  add: fn([u8]) fails io.Error,
+) -> u8 {
   claim if succeeds and result == 0 { are_sizes_enough(image, tasks, stacks) }
 
+  // Every task is analyzed, shown or not: the exit code covers them all, and they share the limit
+  // on searches, so leaving one out could change another's bound.
   found = analysis.analyze(image, tasks)
   report = Report { setup: tasks, functions: found.functions() }
-  var is_bounded = true, allocations = List<Allocation>()
+  var is_bounded = true, is_first_block = true, allocations = List<Allocation>()
   for index, stack in stacks {
     invariant if is_bounded and not allocations.any(it => it.is_short()) {
       are_sizes_enough(image, tasks, stacks[..index])
@@ -102,11 +120,14 @@ fn write_report(image: Image, tasks: Setup, stacks: [Stack], add: fn([u8]) fails
       }
     }
 
-    if index > 0 { add("\n") }
-    add(report.block(tasks.title(stack), answer))
+    if shown.has(stack) {
+      if not is_first_block { add("\n") }
+      add(report.block(tasks.title(stack), answer))
+      is_first_block = false
+    }
   }
 
-  add(report.sizes(allocations))
+  add(report.sizes(allocations.filter(it => shown.has(it.stack))))
   add(report.problems())
   if allocations.any(it => it.is_short()) { 4 } else if is_bounded { 0 } else { 1 }
 }

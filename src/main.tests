@@ -12,10 +12,10 @@ pub fn run_files(image: [u8], tasks: [u8], arguments: Str = "image tasks") -> Co
 }
 
 // Every label in the source is given a `function` line, after the lines in `tasks`.
-fn run(source: Str, tasks: Str) -> CommandResult {
+fn run(source: Str, tasks: Str, options: Str = "") -> CommandResult {
   assembly = assemble(source)
   names = assembly.labels.map((name, address) => "\nfunction {name} 0x{address.hex(1)}")
-  run_files(assembly.image.bytes, tasks + names.join(""))
+  run_files(assembly.image.bytes, tasks + names.join(""), "{options} image tasks")
 }
 
 fn printed(exit_code: u8, lines: Str) -> CommandResult {
@@ -461,6 +461,92 @@ test "a task that's listed twice has its size compared twice" with scenarios {
 test "a handler can't be given a size" with scenarios {
   expect run(kernel, "\n\ntask parse\ninterrupt adc 1\nsize adc 64")
     == refused("tasks:5: adc isn't a task or an interrupt stack")
+}
+
+const kernel_tasks = """
+  task control\ntask idle\nassume yield 36\ninterrupt uart 2\ninterrupt adc 3\nstack irq from 2
+  """
+
+const irq_block = """
+  stack irq: 132 bytes
+         0  interrupt at priority 2 enters uart
+        20  uart calls parse at 0x000038
+        64  parse is deepest at 0x000018
+        20  interrupt at priority 3 enters adc
+        28  adc is deepest at 0x000044
+  """
+
+test "--only shows a task's block and its size" with scenarios {
+  tasks = "{kernel_tasks}\nsize control 128\nsize idle 64\nsize irq 132"
+  expect run(kernel, tasks, "--only control") == printed(0, """
+    task control: 96 bytes
+          12  control calls parse at 0x000004
+          64  parse is deepest at 0x000018
+          20  interrupt leaves for another stack
+
+    sizes:
+      task control: 128 given, 32 spare
+    """)
+}
+
+test "--only leaves out the sizes if no chosen stack has one" with scenarios {
+  expect run(kernel, "{kernel_tasks}\nsize control 128", "--only irq") == printed(0, irq_block)
+}
+
+test "chosen stacks come in the usual order, however often they're chosen" with scenarios {
+  tasks = "{kernel_tasks}\nsize control 128\nsize idle 56\nsize irq 132"
+  expect run(kernel, tasks, "--only irq --only 0x10 --only idle") == printed(4, """
+    task idle: 60 bytes
+           4  idle calls yield at 0x000010
+          36  yield is assumed
+          20  interrupt leaves for another stack
+
+    {irq_block}
+
+    sizes:
+      task idle: 56 given, 4 short
+      stack irq: 132 given, 0 spare
+    """)
+}
+
+test "a task is chosen by any of its names, and keeps both blocks if it's listed twice"
+    with scenarios {
+  name = each("sleep", "-sleep")
+  tasks = """
+    function idle 0x10\nfunction yield 0x24\nfunction adc 0x44\nfunction {name} 0x10
+    task idle\ntask 0x0\ntask {name}\nassume yield 36\ninterrupt adc 1
+    """
+  block = """
+    task idle: 88 bytes
+           4  idle calls yield at 0x000010
+          36  yield is assumed
+          20  interrupt at priority 1 enters adc
+          28  adc is deepest at 0x000044
+    """
+  expect run_files(assemble(kernel).image.bytes, tasks, "--only {name} image tasks")
+    == printed(0, "{block}\n\n{block}")
+}
+
+test "a stack that isn't shown still counts toward the exit code" with scenarios {
+  expect run(kernel, "{kernel_tasks}\nsize idle 59", "--only irq") == printed(4, irq_block)
+  expect run(kernel, "{kernel_tasks}\nsize idle 60", "--only irq") == printed(0, irq_block)
+  expect run(kernel, "{kernel_tasks}\nsize irq 131", "--only idle").exit_code == 4
+  expect run(kernel, "{kernel_tasks}\ntask boot\nsize boot 64", "--only idle").exit_code == 1
+}
+
+test "--only refuses anything but a task or an interrupt stack" with scenarios {
+  what = each("uart", "0x34", "parse", "Idle", "2", "0x", "0x11", "0x1000", "-x", "é", "")
+  expect run(kernel, kernel_tasks, "--only control --only={what} --only adc")
+    == refused("{what} isn't a task or an interrupt stack")
+}
+
+test "--only hides no mistake in the task file" with scenarios {
+  expect run(kernel, "size idle 3\n{kernel_tasks}", "--only {each("control", "uart")}")
+    == refused("tasks:1: a number of bytes has to be from 4 to 4294967295")
+}
+
+test "the help gives --only" with scenarios {
+  expect run_files([], "", "--help").stdout.contains("--only WHAT")
 }
 
 test "the help gives exit 4" with scenarios {
