@@ -60,10 +60,7 @@ pub fn solve(take functions: List<Function>) -> Bounds {
 }
 
 fn propose(take functions: List<Function>) -> Bounds {
-  calls = graph.Graph.of(functions, (edges, function) => {
-    for call in function.calls { edges.add(call.callee) }
-  })
-
+  calls = program.call_graph(functions)
   groups = calls.strongly_connected_components()
 
   // These calls can be repeated without counting against any limit, so they mustn't form a cycle.

@@ -1,4 +1,6 @@
 // Which stacks the report shows.
+import ./checked { CheckedBounds }
+import ./program
 import ./setup { Setup, Stack }
 
 pub type Choice = everything | only(Set<Stack>)
@@ -18,4 +20,14 @@ pub fn Choice.has(self, stack: Stack) -> Bool {
     :everything => true
     :only(stacks) => stacks.has(stack)
   }
+}
+
+// The functions that a chosen task, or any handler, can reach.
+pub fn Choice.reached_functions(self, setup: Setup, checked: CheckedBounds) -> List<u32> {
+  functions = checked.bounds.functions
+  :only(stacks) = self else return List.filled_by(functions.size, id => u32(id))
+
+  tasks = setup.tasks.filter(task => stacks.has(:of_task(task)))
+  entries = tasks + setup.interrupts.map(it => it.handler)
+  program.call_graph(functions).reachable(entries.map(entry => checked.id_of(entry)))
 }

@@ -128,7 +128,7 @@ fn write_report(
   }
 
   add(report.sizes(allocations.filter(it => shown.has(it.stack))))
-  add(report.problems())
+  add(report.problems(shown.reached_functions(tasks, found.checked)))
   if allocations.any(it => it.is_short()) { 4 } else if is_bounded { 0 } else { 1 }
 }
 

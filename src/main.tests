@@ -534,6 +534,63 @@ test "a stack that isn't shown still counts toward the exit code" with scenarios
   expect run(kernel, "{kernel_tasks}\ntask boot\nsize boot 64", "--only idle").exit_code == 1
 }
 
+test "--only leaves out another task's problem, even at the same address" with scenarios {
+  expect run(kernel, "task control\ntask boot", "--only boot") == printed(1, """
+    task boot: unknown, because of boot
+
+    problems:
+      0x000028 in boot: the stack pointer is set from a register
+    """)
+}
+
+test "--only gives an unknown task its size and its problems" with scenarios {
+  source = kernel.replace("boot: jump yield", "").replace("tick: tail yield", "boot: call r; ret")
+  expect run(source, "task control\ntask boot\nsize boot 64", "--only boot") == printed(1, """
+    task boot: unknown, because of boot
+
+    sizes:
+      task boot: 64 given, unknown
+
+    problems:
+      0x000050 in boot: an indirect call or jump has no target list
+    """)
+}
+
+test "--only leaves out the problems if only other tasks have any" with scenarios {
+  expect run(kernel, "{kernel_tasks}\ntask boot", "--only irq") == printed(1, irq_block)
+}
+
+test "--only shows a handler's problems, whichever stack is chosen" with scenarios {
+  (kind, name) = each(("stack", "irq"), ("stack", "nmi"), ("task", "parse"))
+  tasks = "task boot\ntask parse\ninterrupt idle 2\nstack irq from 2\nstack nmi from 9"
+  expect run(kernel, tasks, "--only {name}") == printed(1, """
+    {kind} {name}: unknown, because of idle > yield
+
+    problems:
+      0x000028 in yield: the stack pointer is set from a register
+    """)
+}
+
+test "--only shows all that a task can reach, but nothing behind an assumed function"
+    with scenarios {
+  source = """
+    far: word 0
+    main: call r; call rom; call near; halt
+    thunk: tail far
+    near: branch out; call near; out: ret
+    rom: call other; ret
+    other: setsp r
+    """
+  tasks = "task other\ntask main\ntargets main thunk near\nassume rom 8"
+  expect run(source, tasks, "--only main") == printed(1, """
+    task main: unknown, because of main > near
+
+    problems:
+      0x000000 in far: the word isn't an instruction
+      0x00001c in near: a recursive call has no limit
+    """)
+}
+
 test "--only refuses anything but a task or an interrupt stack" with scenarios {
   what = each("uart", "0x34", "parse", "Idle", "2", "0x", "0x11", "0x1000", "-x", "é", "")
   expect run(kernel, kernel_tasks, "--only control --only={what} --only adc")

@@ -1,4 +1,5 @@
 // What the machine code says about each function: how deep its own frame gets, and what it calls.
+import graph
 import ./isa { Address, return_address_size }
 import ./trail { Trail }
 
@@ -38,6 +39,13 @@ pub data Function {
 // `held` is the size of the caller's frame while the callee runs. A tail call holds nothing, since
 // the callee takes over the return address.
 pub data Call { site: Address, callee: FunctionId, held: Size }
+
+// It has a node for each function, and an edge for each call or tail call.
+pub fn call_graph(functions: [Function]) -> graph.Graph {
+  graph.Graph.of(functions, (edges, function) => {
+    for call in function.calls { edges.add(call.callee) }
+  })
+}
 
 // A reason that a function has no bound.
 pub data Problem { site: Address, kind: ProblemKind }

@@ -61,9 +61,10 @@ pub fn Report.sizes(self, allocations: [Allocation]) -> Text {
   text
 }
 
-// Lists every problem, so that they can all be mended at once. It's empty if there are none.
-pub fn Report.problems(self) -> Text {
-  var problems = @functions.flat_map(function => function.problems.map(it => (it, function.entry)))
+// Lists every problem of these functions, so that they can all be mended at once. It's empty if
+// there are none.
+pub fn Report.problems(self, ids: [u32]) -> Text {
+  var problems = ids.flat_map(id => @functions[id].problems.map(it => (it, @functions[id].entry)))
   if problems.is_empty() { return "" }
 
   problems.sort_by(((problem, entry)) => (problem.site, entry))
