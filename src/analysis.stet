@@ -118,6 +118,25 @@ pub fn Analysis.answer(self, stack: Stack) -> Answer {
   answer
 }
 
+// The number in a stack's answer. It doesn't list a task's frames, which may be millions.
+pub fn Analysis.bound(self, stack: Stack) -> ByteCount? {
+  claim if result is some(bytes) {
+    machine.is_enough(@checked.image, @checked.hints, @sources, @starts, stack, bytes)
+      and is_total(@checked, @sources, @starts, stack, bytes)
+  }
+
+  claim (result is not none)
+    == (are_all_known(@checked, @sources)
+      and if stack is :of_task(task) { bound_at(@checked, task) is not none })
+
+  :of_task(entry) = stack else return @answer(stack).bound()
+  :bounded(_, on_tasks) = @pileup else return none
+  own = try @checked.bounds.of(@checked.id_of(entry))
+  total = own + on_tasks.bytes
+  proof sum_is_enough(@checked, @sources, @starts, stack, total)
+  total
+}
+
 pub spec fn is_total(
   checked: CheckedBounds,
   sources: [Interrupt],

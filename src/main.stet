@@ -109,21 +109,24 @@ fn write_report(
       are_sizes_enough(image, tasks, stacks[..index])
     }
 
-    answer = found.answer(stack)
-    if answer is :unknown(_) { is_bounded = false }
-    if tasks.sizes.get(stack) is some(given) {
-      allocations.push(Allocation { stack, given, bound: answer.bound() })
-      if answer.bound() is some(bound) {
-        proof machine.more_is_enough(
-          image, tasks.hints, tasks.interrupts, found.starts, stack, bound, given,
-        )
-      }
-    }
-
-    if shown.has(stack) {
+    bound = if shown.has(stack) {
+      answer = found.answer(stack)
       if not is_first_block { add("\n") }
       add(report.block(tasks.title(stack), answer))
       is_first_block = false
+      answer.bound()
+    } else {
+      found.bound(stack)
+    }
+
+    if bound is none { is_bounded = false }
+    if tasks.sizes.get(stack) is some(given) {
+      allocations.push(Allocation { stack, given, bound })
+      if bound is some(needed) {
+        proof machine.more_is_enough(
+          image, tasks.hints, tasks.interrupts, found.starts, stack, needed, given,
+        )
+      }
     }
   }
 

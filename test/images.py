@@ -13,12 +13,12 @@ def op(opcode, operand=0):
     return opcode << 24 | operand
 
 
-def run(words, tasks):
+def run(words, tasks, *options):
     with open("image", "wb") as image:
         image.write(struct.pack(f">{len(words)}I", *words))
     with open("tasks", "w") as file:
         file.write(tasks)
-    return subprocess.run([os.environ["PROGRAM"], "image", "tasks"], capture_output=True, timeout=120)
+    return subprocess.run([os.environ["PROGRAM"], *options, "image", "tasks"], capture_output=True, timeout=120)
 
 
 def expect_bound(shape, words, tasks, bound, warnings=0):
