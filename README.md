@@ -115,6 +115,26 @@ It exits with 4, because idle's stack has too little room for an interrupt's 20 
       task idle: 56 given, 4 short
       stack irq: 132 given, 0 spare
 
+## Showing only some stacks
+
+`--only WHAT` chooses a task, by any of its names or its address, or an interrupt stack, as in a `size`
+line. It can be given several times.
+
+    tmp/main --only control --only irq tmp/kernel.bin examples/kernel.tasks
+
+The report then has just these parts, with each line as it is in the full report. A section with no
+lines is left out.
+- The chosen stacks' blocks, in the usual order. Choosing one twice changes nothing, and a task that
+  the file lists twice still has two blocks.
+- Their lines under `sizes:`.
+- The lines under `problems:` for functions that a chosen task, or any handler, can reach.
+
+The exit code still covers every stack. So that command exits with 4, because idle is short, though
+idle isn't shown. Run it without the option to see why.
+
+If WHAT is anything else, the command prints no report, says `WHAT isn't a task or an interrupt stack`
+on standard error, and exits with 2.
+
 ## Recursion
 
 Every cycle of calls needs a limit on one of its functions. Functions that all lead to each other
@@ -194,7 +214,8 @@ is only tested.
   task, even an unknown one, keeps to its own stack. This holds however many limits a recursion has,
   and whether or not it's searched.
 - If a report ends with exit 0, the size given for each task and interrupt stack is enough in that
-  same sense. The text of the sizes, and when the exit is 1 or 4, are only tested.
+  same sense, even for those that `--only` leaves out. The text of the sizes, and when the exit is 1
+  or 4, are only tested.
 - If a stack gets a number, neither its task nor any handler can reach, outside an assumed function, a
   word that isn't an instruction, a bad destination, a `setsp`, an indirect call or jump with no
   target list, or a `ret`, `tail` or pop that mistreats the return address.
@@ -227,6 +248,9 @@ The walk's check also refuses a function that's listed twice.
 - With random assumptions and interrupt stacks, the emulator never goes over any stack's bound, and
   meets it exactly if there are no limits. An interrupt stack is unknown just as a bounded task would
   be. Sizes just below, at and above each bound get the right lines and exit code.
+- What `--only` shows is only tested. On random programs, it prints just the chosen parts of the full
+  report, and has the same exit code. It's also run on a full image with 100,000 tasks left out, and
+  on a task whose recursion isn't searched because of other tasks' recursions.
 - The emulator confirms each printed frame's size, address and callee. The frames form one call chain
   that keeps the limits, except in a recursion that the chain warns of, which has to be above the
   ceiling. In one that's searched, each call has one line, in an order in which a chain first makes

@@ -28,3 +28,6 @@ sed 's/#.*//' "$examples/kernel.hex" | xxd -r -p > kernel.bin
 expect_exit 4 out kernel.bin "$examples/kernel.tasks"
 diff "$examples/kernel.out" out
 if [ -e /dev/full ]; then expect_exit 3 /dev/full kernel.bin "$examples/kernel.tasks"; fi
+
+expect_exit 4 out --only control --only irq kernel.bin "$examples/kernel.tasks"
+sed '/^task idle:/,/^$/d; /^  task idle:/d' "$examples/kernel.out" | diff - out
