@@ -29,5 +29,7 @@ pub fn Choice.reached_functions(self, setup: Setup, checked: CheckedBounds) -> L
 
   tasks = setup.tasks.filter(task => stacks.has(:of_task(task)))
   entries = tasks + setup.interrupts.map(it => it.handler)
+
+  // allow(slow-guard): it's checked once, for the whole report.
   program.call_graph(functions).reachable(entries.map(entry => checked.id_of(entry)))
 }
