@@ -197,47 +197,52 @@ go either way, and stores are assumed not to overwrite code or return addresses.
 
 ## What's proved, checked and tested
 
-The proofs start from the image's bytes, and from the task file's lines as they were read. They're
-about src/machine.stet, which says in full how the processor runs and what it means for a stack to be
-enough. There an assumed function does just what you stated: it uses any amount up to its bytes, and
-may return. A handler keeps its priority until it returns, even through a context switch.
+The proofs are about src/machine.stet, a model of the processor above. A stack is *enough* if it never
+overflows there, on any path and with any nesting of handlers, each at any point of its own code. The
+model takes these as given:
+- Your limits, target lists and assumptions are true, and the task file lists every handler.
+- A handler keeps its priority until it returns, even through a context switch, and then leaves the
+  stacks as it found them.
+- A task, even an unknown one, keeps to its own stack.
+
+The proofs start from the image's bytes, and from the task file as it was read. That its lines are read
+rightly is only tested. So is the report's text, except that a block's first line is proved to give
+its bound.
 
 **Proved, by way of checks on every run**
 
-The walk that finds the frames and calls isn't proved right, and nor is the solver that adds them up.
-Their results are checked on every run, and the proof is that whatever passes is safe. If a check
-failed, the command would stop with a panic and print no number for that stack. That they always pass
-is only tested.
-- The number for a task or an interrupt stack is enough on every path that keeps to the limits, target
-  lists and assumptions, with any nesting of handlers, each at any point of its own code. The model
-  takes it as given that a handler which has returned leaves the stacks as it found them, and that a
-  task, even an unknown one, keeps to its own stack. This holds however many limits a recursion has,
-  and whether or not it's searched.
-- If a report ends with exit 0, the size given for each task and interrupt stack is enough in that
-  same sense, even for those that `--only` leaves out. The text of the sizes, and when the exit is 1
-  or 4, are only tested.
-- If a stack gets a number, neither its task nor any handler can reach, outside an assumed function, a
+The *walk* follows the code to find each function's frame and calls, and the *solver* adds them up.
+Neither is proved right. Their results are checked on every run, and the proof is that whatever passes
+is safe. If a check failed, the command would stop with a panic and print no bound for that stack.
+That they always pass is only tested.
+- The bound for a task or an interrupt stack is enough. This holds however many limits a recursion
+  has, and whether or not it's searched.
+- If a report ends with exit 0, every size that you gave is enough, even those that `--only` leaves
+  out. When the exit is 1 or 4, and how many bytes are spare or short, are only tested.
+- If a stack gets a bound, neither its task nor any handler can reach, outside an assumed function, a
   word that isn't an instruction, a bad destination, a `setsp`, an indirect call or jump with no
   target list, or a `ret`, `tail` or pop that mistreats the return address.
-- A stack's number is exactly its task's bound, if it has a task, plus the most that any nesting of
-  handlers puts on that stack, each with its bound, and no two of the same priority. So it has no
-  bytes that can only go on another. It's unknown exactly when its task or any handler is.
-  That a function's own bound is no higher than it has to be is only tested, and so is when a
-  function is unknown for other reasons than those above, such as a cycle of tail calls.
-- The frames of each block add up to its number, and its first line gives that number under its title.
-  The text of the title and the other lines, and writing it all out, are only tested.
+- A stack's bound is exactly its task's own, if it has a task, plus the most that nested handlers can
+  put on that stack, each at its own bound. So two handlers of the same priority are never counted
+  together, and no stack pays for bytes that can only go on another.
+- A stack is unknown exactly when its task or any handler is.
+- The frames of each block add up to its bound.
 
-The walk's check also refuses a function that's listed twice.
+The checks don't rule out an answer that's too cautious. That a task's or a handler's own bound is no
+higher than it has to be is only tested. So is that it's unknown in exactly the cases listed under
+"When the answer is unknown".
 
 **Proved outright**
-- The decoder reads every word as the table above says.
-- Reading the task file's text always ends, and never panics. That it reads the right things is only
-  tested.
-- A walk that isn't refused has followed no more code than it was allowed, counted as above. That the
-  command allows 20,000,000, refuses nothing within that and stops at once are only tested.
+- Every word of the image is decoded as the table of opcodes says.
+- Parsing the task file's text always ends, and never panics.
+- A walk that isn't refused has kept to its limit on code, counted as under "Too much code". That the
+  limit is 20,000,000, that nothing within it is refused, and that the command stops at once on passing
+  it are only tested.
 - No image makes the decoder, the walk or the walk's check panic, unless one function has 2^32 calls.
-  That the walk is only given entries inside the image is only tested, and so is that the solver and
-  the report don't panic. No proof covers running out of memory.
+  This needs every task and handler to start at a word of the image. That a task file is refused
+  otherwise is only tested, and so is that the solver and the report don't panic.
+
+No proof covers running out of memory.
 
 **Tested**
 - The command runs on random programs with up to three tasks and any priorities, and an emulator runs
