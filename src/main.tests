@@ -134,6 +134,21 @@ test "a recursion's frames are printed once, with how often they repeat" with sc
     """)
 }
 
+const folded = "a: b: reserve 16; branch out; call a; out: release 16; ret"
+
+test "a limit on one of two folded functions isn't trusted for the other" with scenarios {
+  expect run(folded, "task b\nlimit {each("a", "b")} 2")
+    == refused("tasks:2: give this limit by address")
+}
+
+test "a limit by address counts appearances under every name" with scenarios {
+  expect run(folded, "task b\nlimit 0x0 3") == printed(0, """
+    task a: 60 bytes
+          40  a calls a at 0x000008 (2 x 20)
+          20  a is deepest at 0x000000
+    """)
+}
+
 const parser = """
   main: call expr; halt
   expr: reserve 16; call term; release 16; ret
