@@ -160,6 +160,39 @@ test "adding a limit never raises a bound, unless the new report warns" (seed: u
   }
 }
 
+test "a limit is only trusted if it can't be meant for just one of several functions" (seed: u32)
+    with scenarios {
+  var rng = random.new(seed)
+  sample = random_recursions(edit rng)
+  firmware = Sample { ..sample, limits: [] }.build()
+
+  // Each line comes with a twin that gives any limit by address, and whether it might mislead.
+  var lines = firmware.task_file.lines().map(line => ("{line}", "{line}", false))
+  for (function, limit) in sample.limits {
+    address = "0x{firmware.names[function].hex(1)}"
+    others = List.filled_by([0, 0, 1, 2][rng.below(4)], i => "{function}_{i}")
+    for name in others {
+      line = "function {name} 0x{firmware.names[function].hex(1 + rng.below(6))}"
+      lines.push((line, line, false))
+    }
+
+    words = [address, function] + others
+    word = words[rng.below(words.size)]
+    might_mislead = word != address and not others.is_empty()
+    lines.push(("limit {word} {limit}", "limit {address} {limit}", might_mislead))
+  }
+
+  rng.shuffle(edit lines)
+  result = main.run_files(firmware.machine.memory, lines.map(it => it.0).join("\n"))
+  if lines.find_where(it => it.2) is some(index) {
+    stderr = "stackdepth: tasks:{index + 1}: give this limit by address\n"
+    expect result == scenarios.CommandResult { exit_code: 2, stderr }
+  } else {
+    expect result.exit_code == 0
+    expect result == main.run_files(firmware.machine.memory, lines.map(it => it.1).join("\n"))
+  }
+}
+
 // The three are on the way into its recursion, in the rounds, and on the way out.
 test "a function has at most three frames in a printed chain, or one for each call" (seed: u32)
     with scenarios {
