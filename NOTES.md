@@ -4,6 +4,9 @@
 - **Should `--only` narrow the exit code too?** Its ticket only speaks of the report, and rule 9 says
   that exit 0 means every size is enough. So the exit code is the full report's, and can be 4 or 1
   because of a stack that isn't shown. Only a run without the option says which.
+- **Should an `assume` by name be refused too, where the address has several names?** One that's true
+  of a folded function may be false of its twin, as a limit may. The ticket only names `limit`, so an
+  assumption still holds for every name of its address.
 
 ## Rules that must always hold
 1. If what I've stated is true, and every stack has its reported bytes, none overflows, whichever path

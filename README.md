@@ -42,6 +42,10 @@ An address is written as `0x1a0`, and a FUNCTION or a TARGET is a name or an add
 decimal number from 4 to 2^32 - 1. Lines can be in any order, and `#` starts a comment. Target lists,
 limits and assumptions are taken on trust.
 
+If an address has several names, its limit has to be given by address, and counts appearances under
+all of the names together. They may be different functions that a linker folded into one, so a limit
+by name is refused there, with `give this limit by address`.
+
 An assumed function can be a task, a handler, or the callee of any call or tail call. Entering it
 reads none of its code, so it has no problems, joins no recursion and adds no code to follow. Another
 function that jumps or runs into that code is still followed.
@@ -263,6 +267,7 @@ No proof covers running out of memory.
 - With more limits than the emulator can run, a bound within the ceiling is that of a plain search of
   every call. Adding a limit never raises a bound, unless the new report warns. Both ceilings are
   tried from each side.
+- With random names and limits, a limit by name is refused just where its address has several names.
 - A task that's unknown for lack of a limit is given a shortest series of calls to a cycle.
 - src/machine.stet follows the emulator down random paths, without interrupts.
 - Images of raw bytes, and damaged images and task files, get answers or a reason. However a line of

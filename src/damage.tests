@@ -91,7 +91,9 @@ test "however a line ends, the next one is read or the file is refused" (seed: u
   firmware = random_code(edit rng).build()
 
   // A function may be named like a kind of line, which lets one line pass for the rest of another.
-  var lines = (firmware.task_file + "function task 0x0\n").lines().map(line => "{line}")
+  // That's a second name for i0, so its limit has to be given by address.
+  task_file = firmware.task_file.replace("limit i0 ", "limit 0x0 ") + "function task 0x0\n"
+  var lines = task_file.lines().map(line => "{line}")
   rng.shuffle(edit lines)
   expected = main.run_files(firmware.machine.memory, lines.join("\n"))
   expect expected.exit_code < 2

@@ -27,7 +27,12 @@ pub data Error { line_number: Int?, message: Text }
 // A mistake in the line that's being read.
 data Mistake { message: Text }
 
-type Reader { image: read Image, has_sizes: Bool = false, setup: Setup = Setup {} }
+type Reader {
+  image: read Image,
+  has_sizes: Bool = false,
+  with_several_names: Set<Address> = Set(),
+  setup: Setup = Setup {},
+}
 
 pub fn parse(text: Str, image: Image) -> Setup {
   claim never panics
@@ -86,7 +91,8 @@ fn Reader.read_name(edit self, words: [Str]) {
   @setup.addresses[name] = address
 
   // A linker can give one function several names. The first is the one that's printed.
-  _ = @setup.names.get_or_insert(address, name)
+  first = @setup.names.get_or_insert(address, name)
+  if first != name { _ = @with_several_names.add(address) }
 }
 
 // Functions and stacks share one set of names.
@@ -147,6 +153,12 @@ fn Reader.read_limit(edit self, words: [Str]) {
   limit = count_up_to(max_limit, count)
     else fail Mistake { message: "a limit has to be from 1 to {max_limit}" }
   entry = @location(function)
+
+  // The names may be of different functions that a linker folded, and the limit true of just one.
+  if @with_several_names.has(entry) and @setup.addresses.has(function) {
+    fail Mistake { message: "give this limit by address" }
+  }
+
   if @setup.hints.limits.has(entry) { fail Mistake { message: "{function} already has a limit" } }
   @setup.hints.limits[entry] = limit
 }

@@ -66,6 +66,7 @@ test mistake_in {
   "limit 0x0 0"                              => "1: a limit has to be from 1 to 4294967295"
   "limit 0x0 4294967296"                     => "1: a limit has to be from 1 to 4294967295"
   "function f 0x0\nlimit 0x0 9\nlimit f 2"   => "3: f already has a limit"
+  "limit 0x0 9\nlimit f 2\nfunction f 0x0\nfunction g 0x0" => "2: give this limit by address"
   "task 0x0\nassume 0x0 4\nassume 0x4 4294967295" => "none"
   "assume 0x0"                               => "1: expected `assume FUNCTION BYTES`"
   "assume 0x0 3"                             => "1: a number of bytes has to be from 4 to 4294967295"
