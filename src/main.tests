@@ -114,6 +114,40 @@ test "an indirect call or jump goes to the worst of its targets" with scenarios 
     """)
 }
 
+test "a missing target list doesn't get the code after its callers blamed" with scenarios {
+  source = """
+    panic: {each("tail r", "call r", "jump r")}
+    reset: halt
+    check: branch bad; ret; bad: call panic
+    main: call check; halt
+    """
+  expect run(source, "task main") == printed(1, """
+    task main: unknown, because of main > check > panic
+
+    problems:
+      0x000000 in panic: an indirect call or jump has no target list
+    """)
+}
+
+test "only the first missing target list on each path is found" with scenarios {
+  source = """
+    panic: call r
+    check: branch bad; ret; bad: call panic
+    main: call check; halt
+    poll: branch other; call r; call r; other: call r; halt
+    """
+  expect run(source, "task main\ntask poll") == printed(1, """
+    task main: unknown, because of main > check > panic
+
+    task poll: unknown, because of poll
+
+    problems:
+      0x000000 in panic: an indirect call or jump has no target list
+      0x00001c in poll: an indirect call or jump has no target list
+      0x000024 in poll: an indirect call or jump has no target list
+    """)
+}
+
 test "a target list can make a recursion" with scenarios {
   expect run("main: call r; ret", "task main\ntargets main main") == printed(1, """
     task main: unknown, because of main

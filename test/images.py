@@ -6,7 +6,7 @@ import time
 
 WORDS = 1 << 22
 HALT, RET, WORK, RESERVE, RELEASE = 0x01, 0x02, 0x10, 0x22, 0x23
-JUMP, BRANCH, CALL, TAIL, INDIRECT_CALL = 0x30, 0x31, 0x32, 0x33, 0x42
+JUMP, BRANCH, CALL, TAIL, INDIRECT_CALL, INDIRECT_TAIL = 0x30, 0x31, 0x32, 0x33, 0x42, 0x43
 
 
 def op(opcode, operand=0):
