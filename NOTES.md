@@ -26,6 +26,7 @@
 9. Exit 0 means that every size I gave is enough.
 10. With `--only`, every line of a chosen stack's block, and of its size, is exactly as in the full
     report. Without it, I get the full report.
+11. No problem, byte or refusal comes from code that's reached only past a missing target list.
 
 ## Other rules
 - Paths that meet with different amounts on the stack make the answer unknown, even where there's a bound, as in `branch a; reserve 4; a: halt`.

@@ -169,6 +169,9 @@ that it found and their addresses.
 - A `setsp`, or two paths that meet with different amounts on the stack, as in a loop that pushes.
 - A pop of the return address, or a `ret` or `tail` with anything still on top of it.
 
+A path ends at any indirect call, tail call or jump with no target list, and code that's only reached
+past it isn't read. So mending one problem can uncover others behind it.
+
 ## Too much code
 
 Code that several functions run into is followed once for each of them, so there's a limit on the
@@ -269,6 +272,8 @@ No proof covers running out of memory.
   tried from each side.
 - With random names and limits, a limit by name is refused just where its address has several names.
 - A task that's unknown for lack of a limit is given a shortest series of calls to a cycle.
+- On random programs, the walk follows no code, and lists no problem, that a slow model can't reach.
+  In that model, a path ends at a missing target list.
 - src/machine.stet follows the emulator down random paths, without interrupts.
 - Images of raw bytes, and damaged images and task files, get answers or a reason. However a line of
   the task file ends, the next one is read or the file is refused.

@@ -61,8 +61,7 @@ pub fn Report.sizes(self, allocations: [Allocation]) -> Text {
   text
 }
 
-// Lists every problem of these functions, so that they can all be mended at once. It's empty if
-// there are none.
+// Lists every problem that was found in these functions. It's empty if there are none.
 pub fn Report.problems(self, ids: [u32]) -> Text {
   var problems = ids.flat_map(id => @functions[id].problems.map(it => (it, @functions[id].entry)))
   if problems.is_empty() { return "" }

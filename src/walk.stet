@@ -227,13 +227,10 @@ fn Walk.tail_call(edit self, here: Position, target: Target) {
 fn Walk.call(edit self, here: Position, target: Target, held: Size, on_return: Work) {
   proved require can_do(self, :follow(here)), can_do(self, on_return)
 
-  if target is :direct(entry) { return @enter(here, entry, held, on_return) }
-
-  entries = @listed_targets(here)
-  for entry in entries { @enter(here, entry, held, on_return) }
-
-  // With no list, the answer is unknown already. Going on finds the other lists that are missing.
-  if entries.is_empty() { @work.push(on_return) }
+  match target {
+    :direct(entry) => @enter(here, entry, held, on_return)
+    :indirect => for entry in @listed_targets(here) { @enter(here, entry, held, on_return) }
+  }
 }
 
 fn Walk.enter(edit self, here: Position, entry: Address, held: Size, on_return: Work) {
@@ -252,7 +249,8 @@ fn Walk.mark_returning(edit self, function: FunctionId) {
   if replace(edit @returns[function], :seen) is :not_seen(waiting) { @work.extend(waiting) }
 }
 
-// Where the indirect instruction here can go. If nobody has said, that's a problem.
+// Where the indirect instruction here can go. If nobody has said, that's a problem, and the path
+// ends.
 fn Walk.listed_targets(edit self, here: Position) -> List<Address> {
   if @hints.targets.get(here.address) is some(targets) { return targets }
   @report(here, :no_targets)

@@ -61,7 +61,7 @@ test "code that can't be followed is a problem" {
   expect problems_of("branch 400; ret") == [(0, :no_destination)]
   expect problems_of("jump go; f: ret; go: call f") == [(8, :no_destination)]
   expect problems_of(each("jump r", "tail r", "call r; ret")) == [(0, :no_targets)]
-  expect problems_of("call r; call r; ret") == [(0, :no_targets), (4, :no_targets)]
+  expect problems_of("call r; call r; ret") == [(0, :no_targets)]
 }
 
 test "a stack that doesn't balance is a problem" {
