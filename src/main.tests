@@ -376,6 +376,47 @@ test "an assumed function may return, even if its code doesn't" with scenarios {
     """)
 }
 
+test "what comes after a function that never returns isn't paid for" with scenarios {
+  source = "panic: halt; small: call panic; big: reserve 1024; halt"
+  expect run(source, "task small\nassume panic 4 noreturn") == printed(0, """
+    task small: 8 bytes
+           4  small calls panic at 0x000004
+           4  panic is assumed
+    """)
+}
+
+test "noreturn holds through a tail call, but another listed target may still return"
+    with scenarios {
+  source = """
+    panic: setsp r
+    fail: tail panic
+    ok: ret
+    small: branch bad; call panic; reserve 512; halt; bad: reserve 8; call fail
+    big: call r; reserve 1024; halt
+    """
+  tasks = "task small\ntask big\nassume panic 12 noreturn\ntargets 0x24 panic ok\nsize small 64"
+  expect run(source, tasks) == printed(0, """
+    task small: 24 bytes
+          12  small calls fail at 0x000020
+           0  fail tail-calls panic at 0x000004
+          12  panic is assumed
+
+    task big: 1028 bytes
+        1028  big is deepest at 0x000028
+
+    sizes:
+      task small: 64 given, 40 spare
+    """)
+}
+
+test "a jump into the code of a function that never returns is followed too" with scenarios {
+  source = "main: call stop; reserve 50; halt; stop: jump panic; panic: ret"
+  expect run(source, "task main\nassume panic 4 noreturn") == printed(0, """
+    task main: 54 bytes
+          54  main is deepest at 0x000004
+    """)
+}
+
 test "a jump into an assumed function's code is followed" with scenarios {
   expect run(kernel, "task boot\ntask tick\nassume yield 36") == printed(1, """
     task boot: unknown, because of boot

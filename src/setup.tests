@@ -69,6 +69,11 @@ test mistake_in {
   "limit 0x0 9\nlimit f 2\nfunction f 0x0\nfunction g 0x0" => "2: give this limit by address"
   "task 0x0\nassume 0x0 4\nassume 0x4 4294967295" => "none"
   "assume 0x0"                               => "1: expected `assume FUNCTION BYTES`"
+  "task 0x0\nassume 0x0 4 noreturn # halts"  => "none"
+  "assume 0x0 4 NoReturn"                    => "1: expected `assume FUNCTION BYTES`, and then nothing but `noreturn`"
+  "assume 0x0 4 noreturn noreturn"           => "1: expected `assume FUNCTION BYTES`, and then nothing but `noreturn`"
+  "assume 0x0 noreturn"                      => "1: a number of bytes has to be from 4 to 4294967295"
+  "assume 0x0 4\nassume 0x0 4 noreturn"      => "2: 0x0 is already assumed"
   "assume 0x0 3"                             => "1: a number of bytes has to be from 4 to 4294967295"
   "assume 0x0 4294967296"                    => "1: a number of bytes has to be from 4 to 4294967295"
   "assume 0x0 0x10"                          => "1: a number of bytes has to be from 4 to 4294967295"
