@@ -8,7 +8,7 @@ const files_per_seed = 10
 
 // Words that are at the edge of what a task file allows, or just past it.
 const odd_words = """
-  # function task interrupt targets limit assume stack from size i0 i99 é \u{feff} \u{0} \u{1b}[2J
+  # function task interrupt targets limit assume noreturn stack from size i0 i99 é \u{feff} \u{0} \u{1b}[2J
   0 1 -1 +1 255 256 4294967295 4294967296 9223372036854775807 9223372036854775808
   0x 0x0 0x2 0X4 0x-4 0xfffffc 0x1000000 0x7ffffffffffffffc 0xfffffffffffffffc
   """

@@ -10,7 +10,8 @@ pub data Machine {
   targets: Map<Int, List<Int>> = Map(),
   limits: Map<Int, Int> = Map(),
   assumed: Map<Int, Int> = Map(),
-  stacks: List<Int> = [],  // the priority that each interrupt stack starts from
+  never_return: Set<Int> = Set(),  // some of the assumed functions
+  stacks: List<Int> = [],          // the priority that each interrupt stack starts from
 }
 
 // The program did something after which anything could happen.
@@ -78,10 +79,12 @@ fn Machine.is_within_limits(self, state: State) -> Bool {
 // The states that can come next.
 pub fn Machine.step(self, state: State) -> List<State> fails Fault {
   fault = Fault { address: state.pc }
-  if @assumed.get(state.chain[state.chain.size - 1]) is some(bytes) {
+  function = state.chain[state.chain.size - 1]
+  if @assumed.get(function) is some(bytes) {
     // It returns, or takes all that it may. That's counted from below its return address.
     top = state.saved.last() else fail fault
-    return [returned(state, top), State { ..state, used: top.used - 4 + bytes }]
+    deepest = State { ..state, used: top.used - 4 + bytes }
+    return if @never_return.has(function) { [deepest] } else { [returned(state, top), deepest] }
   }
 
   if state.pc % 4 != 0 or state.pc + 4 > @memory.size { fail fault }

@@ -48,7 +48,8 @@ fn random_path(seed: u32) -> Route {
 
     // An assumed function that doesn't return is asked for more than it may take.
     is_assumed = firmware.machine.assumed.has(state.chain[state.chain.size - 1])
-    path.choices.push(if is_assumed and choice > 0 { 1 << 32 } else { choice })
+    stays = ways[choice].chain == state.chain
+    path.choices.push(if is_assumed and stays { 1 << 32 } else { choice })
 
     // The description takes a step for the `ret`, and then one for each function that it leaves.
     path.choices.grow_by(max(state.chain.size - ways[choice].chain.size, 0), 0)

@@ -20,10 +20,10 @@ fn reach_from(machine: Machine, entries: [Int]) -> Reach {
   loop {
     before = copy reach
     for function in before.functions {
-      if machine.assumed.has(function) {
-        _ = reach.returning.add(function)
-      } else {
+      if not machine.assumed.has(function) {
         _ = reach.places.add((function, function))
+      } else if not machine.never_return.has(function) {
+        _ = reach.returning.add(function)
       }
     }
 

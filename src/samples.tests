@@ -67,8 +67,11 @@ pub fn random_kernel(edit rng: Rng) -> Firmware {
   for entry in Set.of(entries) {
     if rng.below(3) > 0 { continue }
     bytes = [4, 0xffff_ffff, rng.between(5, 40), rng.between(5, 200)][rng.below(4)]
-    firmware.task_file.add("assume 0x{entry.hex(1)} {bytes}\n")
+    may_return = rng.below(3) > 0
+    ending = if may_return { "" } else { " noreturn" }
+    firmware.task_file.add("assume 0x{entry.hex(1)} {bytes}{ending}\n")
     firmware.machine.assumed[entry] = bytes
+    if not may_return { _ = firmware.machine.never_return.add(entry) }
   }
 
   priorities = random_priorities(edit rng) + random_priorities(edit rng)
