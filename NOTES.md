@@ -7,11 +7,15 @@
 - **Should an `assume` by name be refused too, where the address has several names?** One that's true
   of a folded function may be false of its twin, as a limit may. The ticket only names `limit`, so an
   assumption still holds for every name of its address.
+- **Does a `jump` into a `noreturn` function enter it?** The ticket says that it never returns "however
+  it's entered", and is otherwise like any assumed function. Those are entered as a task or a handler,
+  or by any call or tail call. A function that jumps or runs into the code is still followed, and
+  returns if that code does. This can only make an answer more cautious.
 
 ## Rules that must always hold
 1. If what I've stated is true, and every stack has its reported bytes, none overflows, whichever path
    is taken and whenever interrupts come. I can be as sure of that with several limits as with one,
-   and with assumed functions and interrupt stacks as without.
+   and with assumed functions, `noreturn` and interrupt stacks as without.
 2. I'm never given a number that rests on a guess. Outside a function that I've assumed, recursion
    without a limit, an indirect call without a target list, or code that can't be followed makes the
    answer unknown.
@@ -26,7 +30,8 @@
 9. Exit 0 means that every size I gave is enough.
 10. With `--only`, every line of a chosen stack's block, and of its size, is exactly as in the full
     report. Without it, I get the full report.
-11. No problem, byte or refusal comes from code that's reached only past a missing target list.
+11. No problem, byte or refusal comes from code that's reached only past a missing target list, or
+    past a function that I've said never returns.
 
 ## Other rules
 - Paths that meet with different amounts on the stack make the answer unknown, even where there's a bound, as in `branch a; reserve 4; a: halt`.

@@ -35,6 +35,7 @@ short, even if something is unknown.
 | `targets ADDRESS TARGET...` | Everywhere that the indirect call or jump at ADDRESS can go. |
 | `limit FUNCTION COUNT` | The function appears at most COUNT times in one call chain, even counting the times that it left by a tail call. A task and each handler count separately. |
 | `assume FUNCTION BYTES` | The function uses at most BYTES of its caller's stack, including its return address and whatever it calls, and it may return. |
+| `assume FUNCTION BYTES noreturn` | The same, but the function never returns. |
 | `stack NAME from PRIORITY` | Handlers of this priority and above run on the interrupt stack NAME, until the next higher stack's priority. No function or other stack may have that name. |
 | `size WHAT BYTES` | The allocation of a task, by name or address, or of an interrupt stack. |
 
@@ -49,6 +50,10 @@ by name is refused there, with `give this limit by address`.
 An assumed function can be a task, a handler, or the callee of any call or tail call. Entering it
 reads none of its code, so it has no problems, joins no recursion and adds no code to follow. Another
 function that jumps or runs into that code is still followed.
+
+A function that's assumed with `noreturn` has no path that returns, however it's entered, so the code
+after a call of it isn't read. The code after an indirect call still counts if any listed target may
+return. Otherwise it's counted and printed like any assumed function.
 
 A handler keeps its priority until it returns, even inside an assumed function, and an `assume` line
 states that too. A kernel which lowers the priority while a handler's frames are still on a stack
@@ -207,7 +212,8 @@ go either way, and stores are assumed not to overwrite code or return addresses.
 The proofs are about src/machine.stet, a model of the processor above. A stack is *enough* if it never
 overflows there, on any path and with any nesting of handlers, each at any point of its own code. The
 model takes these as given:
-- Your limits, target lists and assumptions are true, and the task file lists every handler.
+- Your limits, target lists and assumptions are true, including `noreturn`, and the task file lists
+  every handler.
 - A handler keeps its priority until it returns, even through a context switch, and then leaves the
   stacks as it found them.
 - A task, even an unknown one, keeps to its own stack.
@@ -273,7 +279,7 @@ No proof covers running out of memory.
 - With random names and limits, a limit by name is refused just where its address has several names.
 - A task that's unknown for lack of a limit is given a shortest series of calls to a cycle.
 - On random programs, the walk follows no code, and lists no problem, that a slow model can't reach.
-  In that model, a path ends at a missing target list.
+  In that model, a path ends at a missing target list, and at a function that never returns.
 - src/machine.stet follows the emulator down random paths, without interrupts.
 - Images of raw bytes, and damaged images and task files, get answers or a reason. However a line of
   the task file ends, the next one is read or the file is refused.

@@ -53,13 +53,14 @@ inline fn all_pass(count: Size, passes: pure fn(Int) -> Bool) -> Bool {
 }
 
 // The function is the only one that starts at its address, has the limit that it was given, and was
-// walked from its start. If it's assumed, it has to return and be charged in full instead.
+// walked from its start. If it's assumed, it has to be charged in full instead, and return if it
+// may.
 fn Findings.covers_entry(self, id: FunctionId) -> Bool {
   function = @functions.get(id) else return false
   @ids.get(function.entry) == id
     and function.limit == @hints.limits.get(function.entry)
-    and if @hints.assumed.get(function.entry) is some(bytes) {
-      function.peak >= bytes and @returns(id)
+    and if @hints.assumed.get(function.entry) is some(assumed) {
+      function.peak >= assumed.bytes and (@returns(id) or not assumed.may_return)
     } else {
       @reaches(id, function.entry, return_address_size)
     }

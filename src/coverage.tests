@@ -1,5 +1,5 @@
 import ./assembler { assemble }
-import ./program { Program }
+import ./program { Assumption, Program }
 import ./trail { unvisited }
 import ./walk
 
@@ -98,7 +98,7 @@ test "the check notices a function that was listed twice" {
 
 test "the check notices an assumption that's charged too little, doesn't return or wasn't made" {
   var hints = example_hints()
-  hints.assumed[0] = 40
+  hints.assumed[0] = Assumption { bytes: 40, may_return: true }
   var program = walk.find_functions(assemble(source).image, [0], hints)
   expect passes(program, hints)
   match each(0..3) {
@@ -107,5 +107,15 @@ test "the check notices an assumption that's charged too little, doesn't return 
     else => hints.assumed.clear()
   }
 
+  expect not passes(program, hints)
+}
+
+test "the check only lets a walk stop at an assumed function that's said never to return" {
+  var hints = example_hints()
+  callee = assemble(source).address("f")
+  hints.assumed[callee] = Assumption { bytes: 40, may_return: false }
+  program = walk.find_functions(assemble(source).image, [0], hints)
+  expect program.functions.size == 2 and passes(program, hints)
+  hints.assumed[callee].may_return = true
   expect not passes(program, hints)
 }

@@ -1,7 +1,7 @@
 // How the Wren runs, from README.md. The claims about stack use are stated in these terms, and the
 // command never runs any of it.
 import ./isa { Address, Image, Instruction, Priority, Target }
-import ./program { Hints, StatedBytes }
+import ./program { Assumption, Hints }
 import ./setup { Interrupt, Stack }
 
 // One entry into a function. `frame` is what it has on the stack, including its return address, and
@@ -22,8 +22,8 @@ pub spec fn run(image: Image, hints: Hints, entry: Int, choices: [Size]) -> Stat
 
 pub spec fn step(image: Image, hints: Hints, state: State, choice: Size) -> State {
   match state.status {
-    :running => if assumption(hints, state.current.entry) is some(bytes) {
-      act_as_assumed(state, bytes, choice)
+    :running => if assumption(hints, state.current.entry) is some(assumed) {
+      act_as_assumed(state, assumed, choice)
     } else {
       execute(image, hints, state, choice)
     }
@@ -32,17 +32,20 @@ pub spec fn step(image: Image, hints: Hints, state: State, choice: Size) -> Stat
   }
 }
 
-pub spec fn assumption(hints: Hints, entry: Int) -> StatedBytes? {
+pub spec fn assumption(hints: Hints, entry: Int) -> Assumption? {
   address = Address.of(entry) else return none
   hints.assumed.get(address)
 }
 
-// An assumed function returns, or goes on with any amount of stack that it's allowed. Its frame
-// stands for those of its callees too.
-pub spec fn act_as_assumed(state: State, bytes: Int, choice: Size) -> State {
+// An assumed function returns if it may, or goes on with any amount of stack that it's allowed. Its
+// frame stands for those of its callees too.
+pub spec fn act_as_assumed(state: State, assumed: Assumption, choice: Size) -> State {
   pc = state.current.pc
-  if choice == 0 { return State { ..moved(state, pc, 0), status: :returning } }
-  moved(state, pc, min(choice, bytes))
+  if choice == 0 and assumed.may_return {
+    return State { ..moved(state, pc, 0), status: :returning }
+  }
+
+  moved(state, pc, min(choice, assumed.bytes))
 }
 
 pub spec fn execute(image: Image, hints: Hints, state: State, choice: Size) -> State {

@@ -19,10 +19,11 @@ pub data Hints {
   // Where each indirect call or jump can go. No list is empty.
   targets: Map<Address, List<Address>> = Map(),
   limits: Map<Address, Limit> = Map(),
-
-  // The most that each of these functions uses, with all that it calls. Any of them may return.
-  assumed: Map<Address, StatedBytes> = Map(),
+  assumed: Map<Address, Assumption> = Map(),
 }
+
+// `bytes` is the most that a function uses, with all that it calls.
+pub data Assumption { bytes: StatedBytes, may_return: Bool }
 
 pub data Program { functions: List<Function>, ids: Map<Address, FunctionId>, trail: Trail }
 

@@ -1,6 +1,6 @@
 // Reads the task file, in which the engineer says what the image can't. README.md has its format.
 import ./isa { Address, Image, Priority, address_text, max_priority, return_address_size }
-import ./program { Hints, StatedBytes, max_limit, max_stated_bytes }
+import ./program { Assumption, Hints, StatedBytes, max_limit, max_stated_bytes }
 
 pub data Setup {
   names: Map<Address, Text> = Map(),
@@ -164,11 +164,20 @@ fn Reader.read_limit(edit self, words: [Str]) {
 }
 
 fn Reader.read_assumption(edit self, words: [Str]) {
-  [_, function, amount] = words else fail Mistake { message: "expected `assume FUNCTION BYTES`" }
+  [_, function, amount, ..] = words
+    else fail Mistake { message: "expected `assume FUNCTION BYTES`" }
+  may_return = match words[3..] {
+    [] => true
+    ["noreturn"] => false
+    else => fail Mistake {
+      message: "expected `assume FUNCTION BYTES`, and then nothing but `noreturn`",
+    }
+  }
+
   bytes = stated_bytes(amount)
   entry = @location(function)
   if @setup.hints.assumed.has(entry) { fail Mistake { message: "{function} is already assumed" } }
-  @setup.hints.assumed[entry] = bytes
+  @setup.hints.assumed[entry] = Assumption { bytes, may_return }
 }
 
 fn Reader.read_stack(edit self, words: [Str]) {

@@ -120,12 +120,11 @@ fn Walk.function_at(edit self, entry: Address) -> FunctionId {
   if id < @functions.size { return id }
 
   (limit, assumed) = (@hints.limits.get(entry), @hints.assumed.get(entry))
-  @functions.push(Function { entry, peak: assumed else return_address_size, peak_at: entry, limit })
+  peak = assumed?.bytes else return_address_size
+  @functions.push(Function { entry, peak, peak_at: entry, limit })
+  @returns.push(if assumed?.may_return == true { :seen } else { :not_seen([]) })
   if assumed is none {
-    @returns.push(:not_seen([]))
     @work.push(:follow(Position { function: id, address: entry, depth: return_address_size }))
-  } else {
-    @returns.push(:seen)
   }
 
   id

@@ -108,7 +108,7 @@ test "each listed target counts for each function, even if it's repeated or can'
 
 test "an assumed function's code only counts for another that runs into it" {
   var hints = Hints {}
-  hints.assumed[8] = 40
+  hints.assumed[8] = program.Assumption { bytes: 40, may_return: true }
   expect_amount(assemble("call f; halt; f: work; ret").image, [0, 8], hints, 2)
   expect_amount(assemble("call f; work; f: work; ret").image, [0, 8], hints, 4)
 }
