@@ -22,6 +22,10 @@ fn printed(exit_code: u8, lines: Str) -> CommandResult {
   CommandResult { exit_code, stdout: "{lines}\n" }
 }
 
+fn printed_with_reason(exit_code: u8, lines: Str, reason: Str) -> CommandResult {
+  CommandResult { ..printed(exit_code, lines), stderr: "stackdepth: {reason}\n" }
+}
+
 fn refused(message: Str) -> CommandResult {
   CommandResult { exit_code: 2, stderr: "stackdepth: {message}\n" }
 }
@@ -618,10 +622,43 @@ test "a task is chosen by any of its names, and keeps both blocks if it's listed
 }
 
 test "a stack that isn't shown still counts toward the exit code" with scenarios {
-  expect run(kernel, "{kernel_tasks}\nsize idle 59", "--only irq") == printed(4, irq_block)
+  expect run(kernel, "{kernel_tasks}\nsize idle 59", "--only irq")
+    == printed_with_reason(4, irq_block, "task idle isn't shown, and is 1 short")
   expect run(kernel, "{kernel_tasks}\nsize idle 60", "--only irq") == printed(0, irq_block)
   expect run(kernel, "{kernel_tasks}\nsize irq 131", "--only idle").exit_code == 4
   expect run(kernel, "{kernel_tasks}\ntask boot\nsize boot 64", "--only idle").exit_code == 1
+}
+
+const four_tasks =
+  "control: reserve 8; halt; boot: setsp r; idle: reserve 28; halt; log: reserve 60; halt"
+
+const control_block = "task control: 12 bytes\n      12  control is deepest at 0x000000"
+
+test "if no shown stack gives the exit code, the first that does is named" with scenarios {
+  tasks = "task control\ntask boot\ntask idle\ntask log"
+  expect run(four_tasks, "{tasks}\nsize log 32\nsize idle 28\nsize control 16", "--only control")
+    == printed_with_reason(
+      4,
+      "{control_block}\n\nsizes:\n  task control: 16 given, 4 spare",
+      "task idle isn't shown, and is 4 short",
+    )
+  expect run(four_tasks, "task control\ntask idle\ntask boot", "--only control")
+    == printed_with_reason(1, control_block, "task boot isn't shown, and is unknown")
+}
+
+test "a shown stack that's unknown doesn't explain exit 4" with scenarios {
+  result = run(kernel, "{kernel_tasks}\ntask boot\nsize irq 100", "--only boot")
+  expect result.exit_code == 4
+  expect result.stderr == "stackdepth: stack irq isn't shown, and is 32 short\n"
+}
+
+test "no other stack is named if a shown one gives the exit code" with scenarios {
+  (tasks, exit_code): (Str, u8) = each(
+    ("task boot\ntask idle\ntask log\nsize idle 4\nsize log 4", 4),
+    ("task boot\ntask log\ninterrupt boot 1", 1),
+  )
+  result = run(four_tasks, tasks, "--only log")
+  expect result.exit_code == exit_code and result.stderr == ""
 }
 
 test "--only leaves out another task's problem, even at the same address" with scenarios {
@@ -647,7 +684,8 @@ test "--only gives an unknown task its size and its problems" with scenarios {
 }
 
 test "--only leaves out the problems if only other tasks have any" with scenarios {
-  expect run(kernel, "{kernel_tasks}\ntask boot", "--only irq") == printed(1, irq_block)
+  expect run(kernel, "{kernel_tasks}\ntask boot", "--only irq")
+    == printed_with_reason(1, irq_block, "task boot isn't shown, and is unknown")
 }
 
 test "--only shows a handler's problems, whichever stack is chosen" with scenarios {

@@ -31,3 +31,10 @@ if [ -e /dev/full ]; then expect_exit 3 /dev/full kernel.bin "$examples/kernel.t
 
 expect_exit 4 out --only control --only irq kernel.bin "$examples/kernel.tasks"
 sed '/^task idle:/,/^$/d; /^  task idle:/d' "$examples/kernel.out" | diff - out
+[ "$(cat err)" = "stackdepth: task idle isn't shown, and is 4 short" ]
+
+# If the report is lost, that's the only reason given.
+if [ -e /dev/full ]; then
+  expect_exit 3 /dev/full --only control kernel.bin "$examples/kernel.tasks"
+  [ "$(wc -l < err)" = 1 ]
+fi
