@@ -1,9 +1,6 @@
 # Notes
 
 ## Open questions
-- **Should `--only` narrow the exit code too?** Its ticket only speaks of the report, and rule 9 says
-  that exit 0 means every size is enough. So the exit code is the full report's, and can be 4 or 1
-  because of a stack that isn't shown. Only a run without the option says which.
 - **Should an `assume` by name be refused too, where the address has several names?** One that's true
   of a folded function may be false of its twin, as a limit may. The ticket only names `limit`, so an
   assumption still holds for every name of its address.
@@ -32,6 +29,7 @@
     report. Without it, I get the full report.
 11. No problem, byte or refusal comes from code that's reached only past a missing target list, or
     past a function that I've said never returns.
+12. Exit 1 or 4 always comes with the name of a stack that causes it.
 
 ## Other rules
 - Paths that meet with different amounts on the stack make the answer unknown, even where there's a bound, as in `branch a; reserve 4; a: halt`.
@@ -54,5 +52,6 @@
 - A task that's listed twice has two blocks, so its one size gets two lines.
 - A name that a stack and a function share is refused at the stack's line, whichever comes first.
 - With `--only`, the stacks that aren't shown still count toward the limits on searches and on code to follow, and a mistake in their lines is still refused.
+- The line about a stack that isn't shown comes after the whole report. If that couldn't be written, there's no such line.
 - A mistake in the task file is reported before a wrong `--only`. Of several wrong ones, the first is named. One that's empty, or a malformed address, gets the same message as any other.
 - If the reader of the output goes away, the command ends quietly with 141.

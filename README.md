@@ -138,8 +138,11 @@ lines is left out.
 - Their lines under `sizes:`.
 - The lines under `problems:` for functions that a chosen task, or any handler, can reach.
 
-The exit code still covers every stack. So that command exits with 4, because idle is short, though
-idle isn't shown. Run it without the option to see why.
+The exit code still covers every stack. If it's 4 and no shown stack is short, or 1 and no shown stack
+is unknown, one line on standard error names the first stack that gives that code, in the full
+report's order. It ends with `is unknown` for exit 1. So that command exits with 4, and says:
+
+    stackdepth: task idle isn't shown, and is 4 short
 
 If WHAT is anything else, the command prints no report, says `WHAT isn't a task or an interrupt stack`
 on standard error, and exits with 2.
@@ -267,8 +270,9 @@ No proof covers running out of memory.
   meets it exactly if there are no limits. An interrupt stack is unknown just as a bounded task would
   be. Sizes just below, at and above each bound get the right lines and exit code.
 - What `--only` shows is only tested. On random programs, it prints just the chosen parts of the full
-  report, and has the same exit code. It's also run on a full image with 100,000 tasks left out, and
-  on a task whose recursion isn't searched because of other tasks' recursions.
+  report, and has the same exit code. Exit 1 or 4 always comes with the name of a stack that causes
+  it. It's also run on a full image with 100,000 tasks left out, and on a task whose recursion isn't
+  searched because of other tasks' recursions.
 - The emulator confirms each printed frame's size, address and callee. The frames form one call chain
   that keeps the limits, except in a recursion that the chain warns of, which has to be above the
   ceiling. In one that's searched, each call has one line, in an order in which a chain first makes

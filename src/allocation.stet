@@ -6,4 +6,7 @@ import ./setup { Stack }
 // `bound` is none if it's unknown.
 pub data Allocation { stack: Stack, given: StatedBytes, bound: ByteCount? }
 
-pub fn Allocation.is_short(self) -> Bool { @bound is some(bytes) and bytes > @given }
+// How many bytes it's short by. That's none if it's enough, or unknown.
+pub fn Allocation.shortfall(self) -> ByteCount? {
+  if @bound is some(bytes) and bytes > @given { bytes - @given } else { none }
+}

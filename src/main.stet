@@ -4,6 +4,7 @@ import system
 import ./allocation { Allocation }
 import ./analysis
 import ./choice { Choice }
+import ./failure { Failure }
 import ./isa { Image }
 import ./machine
 import ./report { Report }
@@ -85,29 +86,36 @@ fn print_report(image: Image, tasks: Setup, shown: Choice) -> u8 {
   claim if succeeds and result == 0 { are_sizes_enough(image, tasks, tasks.stacks()) }
 
   stacks = tasks.stacks()
-  var exit_code: u8 = 1
-  io.with_stdout(add => { exit_code = write_report(image, tasks, stacks, shown, add) })
-  exit_code
+  var outcome: Failure? = none
+  io.with_stdout(add => { outcome = write_report(image, tasks, stacks, shown, add) })
+  cause = outcome else return 0
+  if shown.has(cause.stack) { return cause.exit_code() }
+
+  verdict = match cause.reason {
+    :unknown => "unknown"
+    :short_by(bytes) => "{bytes} short"
+  }
+
+  complain(cause.exit_code(), "{tasks.title(cause.stack)} isn't shown, and is {verdict}")
 }
 
+// Returns the stack that gives the exit code, or none if that's 0.
 fn write_report(
   image: Image,
   tasks: Setup,
   stacks: [Stack],
   shown: Choice,
   add: fn([u8]) fails io.Error,
-) -> u8 {
-  claim if succeeds and result == 0 { are_sizes_enough(image, tasks, stacks) }
+) -> Failure? {
+  claim if succeeds and result is none { are_sizes_enough(image, tasks, stacks) }
 
   // Every task is analyzed, shown or not: the exit code covers them all, and they share the limit
   // on searches, so leaving one out could change another's bound.
   found = analysis.analyze(image, tasks)
   report = Report { setup: tasks, functions: found.functions() }
-  var is_bounded = true, is_first_block = true, allocations = List<Allocation>()
+  var is_first_block = true, allocations = List<Allocation>(), failures = List<Failure>()
   for index, stack in stacks {
-    invariant if is_bounded and not allocations.any(it => it.is_short()) {
-      are_sizes_enough(image, tasks, stacks[..index])
-    }
+    invariant if failures.is_empty() { are_sizes_enough(image, tasks, stacks[..index]) }
 
     bound = if shown.has(stack) {
       answer = found.answer(stack)
@@ -119,9 +127,14 @@ fn write_report(
       found.bound(stack)
     }
 
-    if bound is none { is_bounded = false }
+    if bound is none { failures.push(Failure { stack, reason: :unknown }) }
     if tasks.sizes.get(stack) is some(given) {
-      allocations.push(Allocation { stack, given, bound })
+      allocation = Allocation { stack, given, bound }
+      allocations.push(allocation)
+      if allocation.shortfall() is some(bytes) {
+        failures.push(Failure { stack, reason: :short_by(bytes) })
+      }
+
       if bound is some(needed) {
         proof machine.more_is_enough(
           image, tasks.hints, tasks.interrupts, found.starts, stack, needed, given,
@@ -132,7 +145,7 @@ fn write_report(
 
   add(report.sizes(allocations.filter(it => shown.has(it.stack))))
   add(report.problems(shown.reached_functions(tasks, found.checked)))
-  if allocations.any(it => it.is_short()) { 4 } else if is_bounded { 0 } else { 1 }
+  failure.deciding(failures, shown)
 }
 
 fn complain(exit_code: u8, message: Str) -> u8 {

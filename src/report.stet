@@ -51,7 +51,7 @@ pub fn Report.sizes(self, allocations: [Allocation]) -> Text {
   for it in allocations {
     verdict = match it.bound {
       none => "unknown"
-      some(bound) if it.is_short() => "{bound - it.given} short"
+      some(_) if it.shortfall() is some(bytes) => "{bytes} short"
       some(bound) => "{it.given - bound} spare"
     }
 

@@ -14,11 +14,13 @@ block = b"task 0x000000: 4 bytes\n       4  0x000000 is deepest at 0x000000\n"
 for short, exit_code in (0, 0), (1, 4):
     size = f"size {entries[-1]:#x} {4 * (depth + 2) - short}"
     result = run(words + [op(RET)], tasks + size, "--only", "0x0")
-    assert (result.returncode, result.stdout) == (exit_code, block), result
+    reason = b"stackdepth: task %#08x isn't shown, and is 1 short\n" % entries[-1] if short else b""
+    assert (result.returncode, result.stdout, result.stderr) == (exit_code, block, reason), result
 
 # A problem at the end of that chain is listed only for a task that reaches it.
 result = run(words + [0], tasks, "--only", "0x0")
 assert (result.returncode, result.stdout) == (1, block), result
+assert result.stderr == b"stackdepth: task 0x000008 isn't shown, and is unknown\n", result
 result = run(words + [0], tasks, "--only", "0x8")
 end = f"{4 * len(words):#08x}"
 assert result.returncode == 1, (result.returncode, result.stderr)
