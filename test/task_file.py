@@ -1,0 +1,28 @@
+#!/usr/bin/env python3
+"""Runs the built program, $PROGRAM, on task files that are as large as it reads, and larger."""
+import os
+import subprocess
+
+from images import HALT, op, run
+
+MAX_SIZE = 256 << 20
+
+expected = run([op(HALT)], "task 0x0").stdout
+
+
+def run_on(path):
+    result = subprocess.run([os.environ["PROGRAM"], "image", path], capture_output=True, timeout=120)
+    return result.returncode, result.stdout, result.stderr
+
+
+def run_padded(start, size):
+    """Runs on a file that has zeros after `start`."""
+    with open("tasks", "wb") as file:
+        file.write(start)
+        file.truncate(size)
+    return run_on("tasks")
+
+
+assert run_padded(b"task 0x0 #", MAX_SIZE) == (0, expected, b"")
+assert run_padded(b"task 0x0 #", MAX_SIZE + 1) == (2, b"", b'stackdepth: "tasks": it\'s too large\n')
+assert run_on("/dev/zero") == (2, b"", b'stackdepth: "/dev/zero": it\'s too large\n')
