@@ -43,6 +43,8 @@ An address is written as `0x1a0`, and a FUNCTION or a TARGET is a name or an add
 decimal number from 4 to 2^32 - 1. Lines can be in any order, and `#` starts a comment. Target lists,
 limits and assumptions are taken on trust.
 
+The file is UTF-8 text of up to 256 MiB. A longer one is refused with `it's too large`.
+
 If an address has several names, its limit has to be given by address, and counts appearances under
 all of the names together. They may be different functions that a linker folded into one, so a limit
 by name is refused there, with `give this limit by address`.

@@ -2,6 +2,8 @@
 import ./isa { Address, Image, Priority, address_text, max_priority, return_address_size }
 import ./program { Assumption, Hints, StatedBytes, max_limit, max_stated_bytes }
 
+pub const max_file_size = 256 << 20
+
 pub data Setup {
   names: Map<Address, Text> = Map(),
   tasks: List<Address> = [],
