@@ -742,6 +742,16 @@ test "a mistake in the task file is reported with its line" with scenarios {
   expect run("main: halt", "\ntask mian") == refused("tasks:2: no function is named mian")
 }
 
+test "a refusal quotes at most 80 characters of a word" with scenarios {
+  character = each("x", "é", "😀")
+  (length, ending) = each((80, ""), (81, "..."), (200, "..."))
+  (word, quote) = (character.repeat(length), character.repeat(80) + ending)
+  expect run("main: halt", "task main\n\n{word}")
+    == refused("tasks:3: {quote} isn't a kind of line")
+  expect run("main: halt", "task main", "--only {word}")
+    == refused("{quote} isn't a task or an interrupt stack")
+}
+
 test "a task file needs a task" with scenarios {
   expect run("main: halt", "") == refused("tasks: there's no task")
 }

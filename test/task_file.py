@@ -26,3 +26,6 @@ def run_padded(start, size):
 assert run_padded(b"task 0x0 #", MAX_SIZE) == (0, expected, b"")
 assert run_padded(b"task 0x0 #", MAX_SIZE + 1) == (2, b"", b'stackdepth: "tasks": it\'s too large\n')
 assert run_on("/dev/zero") == (2, b"", b'stackdepth: "/dev/zero": it\'s too large\n')
+
+code, output, reason = run_padded(b"", MAX_SIZE)
+assert (code, output, reason) == (2, b"", b"stackdepth: tasks:1: %s... isn't a kind of line\n" % (rb"\x00" * 80)), reason[:500]
