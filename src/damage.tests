@@ -1,6 +1,7 @@
 // Runs the command on task files and images that were good until they were damaged.
 import random { Rng }
 import server/scenarios { CommandResult }
+import ./assembler { assemble }
 import ./main
 import ./samples { random_code, random_kernel }
 
@@ -81,6 +82,60 @@ test "any bytes at all get answers or a reason" (image: List<u8>, tasks: List<u8
     with scenarios {
   task_file = concat([if has_task { "task 0x0\n" } else { "" }, tasks])
   expect_answers_or_reason(main.run_files(image, task_file), task_file)
+}
+
+// A word of this many characters, which means the same at any length. An address is padded in the
+// middle, and anything else at its end.
+fn stretched(word: Str, length: Int) -> Text {
+  if word.strip_prefix("0x") is some(digits) { return "0x" + digits.pad_start(length - 2, '0') }
+  word + "_".repeat(length - word.char_count())
+}
+
+const stretchable = "f g s new é 7 0x0 0x2 0x4 0xz"
+
+test "whatever the mistake, long words get the same reason as short ones, cut to 80 characters"
+    with scenarios {
+  good = "function f 0x0\nfunction g 0x4\ntask f\nlimit f 2\nassume f 8\nstack s from 2\nsize f 8"
+  shape = each(
+    "W",
+    "function W 0x0",
+    "function new W",
+    "task W",
+    "interrupt W 2",
+    "interrupt f W",
+    "targets W f",
+    "targets g W",
+    "limit W 2",
+    "limit g W",
+    "assume W 8",
+    "assume g W",
+    "assume g 8 W",
+    "stack W from 2",
+    "stack W from 3",
+    "stack new W 3",
+    "size W 8",
+    "size s W",
+  )
+
+  words = stretchable.words().list()
+  for word in words {
+    lines = "{good}\n{shape.replace("W", word)}".lines().map(line => line.words().list())
+    results = [80, 81].map(length => {
+      text = lines.map(line => {
+        line.map(it => if words.has(it) { stretched(it, length) } else { "{it}" }).join(" ")
+      })
+
+      main.run_files(assemble("halt; jump r").image.bytes, text.join("\n"))
+    })
+
+    var reason = copy results[0].stderr
+    for it in words {
+      start = stretched(it, 81).char_list()[..80].map(char => "{char}").join("")
+      reason = reason.replace(stretched(it, 80), "{start}...")
+    }
+
+    expect results[1].exit_code == results[0].exit_code and results[1].stderr == reason
+  }
 }
 
 // Every character after which Unicode requires a new line.
