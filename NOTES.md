@@ -54,4 +54,5 @@
 - With `--only`, the stacks that aren't shown still count toward the limits on searches and on code to follow, and a mistake in their lines is still refused.
 - The line about a stack that isn't shown comes after the whole report. If that couldn't be written, there's no such line.
 - A mistake in the task file is reported before a wrong `--only`. Of several wrong ones, the first is named. One that's empty, or a malformed address, gets the same message as any other.
+- The 80 characters of a quoted word are Unicode code points, counted before any are escaped. A file's path, an unknown option and the names in a report or an "isn't shown" line are given in full.
 - If the reader of the output goes away, the command ends quietly with 141.

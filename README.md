@@ -43,7 +43,9 @@ An address is written as `0x1a0`, and a FUNCTION or a TARGET is a name or an add
 decimal number from 4 to 2^32 - 1. Lines can be in any order, and `#` starts a comment. Target lists,
 limits and assumptions are taken on trust.
 
-The file is UTF-8 text of up to 256 MiB. A longer one is refused with `it's too large`.
+The file is UTF-8 text of up to 256 MiB. A longer one is refused with `it's too large`. Where a
+refusal quotes a word of more than 80 characters, from the file or from `--only`, it gives the first
+80 and `...`.
 
 If an address has several names, its limit has to be given by address, and counts appearances under
 all of the names together. They may be different functions that a linker folded into one, so a limit

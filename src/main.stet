@@ -42,7 +42,7 @@ fn main() -> u8 {
   }
 
   shown = Choice(tasks, options.only.map(it => it.text())) catch e {
-    return complain(2, "{e.word} isn't a task or an interrupt stack")
+    return complain(2, "{setup.shortened(e.word)} isn't a task or an interrupt stack")
   }
 
   print_report(image, tasks, shown) catch e {

@@ -3,6 +3,7 @@ import ./isa { Address, Image, Priority, address_text, max_priority, return_addr
 import ./program { Assumption, Hints, StatedBytes, max_limit, max_stated_bytes }
 
 pub const max_file_size = 256 << 20
+const max_quoted_chars = 80
 
 pub data Setup {
   names: Map<Address, Text> = Map(),
@@ -26,7 +27,8 @@ pub type Stack = of_task(Address) | from_priority(Priority)
 // A mistake in the whole file has no line.
 pub data Error { line_number: Int?, message: Text }
 
-// A mistake in the line that's being read.
+// A mistake in the line that's being read. Its message may quote words of any length, set off by
+// spaces, and `each_line` shortens them.
 data Mistake { message: Text }
 
 type Reader {
@@ -70,9 +72,22 @@ fn each_line(text: Str, read: fn([Str]) fails Mistake) {
     words = line.cut('#').0.words().list()
     if words.is_empty() { continue }
     read(words) catch mistake {
-      fail Error { line_number: index + 1, message: mistake.message }
+      message = mistake.message.words().map(word => shortened(word)).join(" ")
+      fail Error { line_number: index + 1, message }
     }
   }
+}
+
+// A word as a refusal quotes it. In a file that isn't a task file, one can be the whole file.
+pub fn shortened(word: Str) -> Text {
+  var start = "", count = 0
+  for char in word.chars {
+    if count == max_quoted_chars { return "{start}..." }
+    start.push_char(char)
+    count += 1
+  }
+
+  start
 }
 
 // Unicode requires a new line after each of these, as it does after LF.
