@@ -752,6 +752,12 @@ test "a refusal quotes at most 80 characters of a word" with scenarios {
     == refused("{quote} isn't a task or an interrupt stack")
 }
 
+test "a task file that isn't UTF-8 is refused at its first bad line" with scenarios {
+  latin_1: [u8] = [0xe9]
+  tasks = concat(["task 0x0 # é\r\n\n# caf", latin_1, "\n# ", latin_1])
+  expect run_files(assemble("halt").image.bytes, tasks) == refused("tasks:3: it isn't UTF-8 text")
+}
+
 test "a task file needs a task" with scenarios {
   expect run("main: halt", "") == refused("tasks: there's no task")
 }
