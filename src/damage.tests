@@ -37,8 +37,11 @@ fn with_odd_word(edit rng: Rng, text: Str) -> Text {
 // The command either answers for every `task` line, or prints nothing but one line of reason.
 fn expect_answers_or_reason(result: CommandResult, task_file: [u8]) {
   text = task_file.utf8() else {
-    expect result
-      == CommandResult { exit_code: 2, stderr: "stackdepth: \"tasks\": it isn't UTF-8 text\n" }
+    var at = 0
+    while task_file.decode_char(at) is some((_, size)) { at += size }
+    line = 1 + task_file[..at].count(byte => byte == '\n')
+    stderr = "stackdepth: tasks:{line}: it isn't UTF-8 text\n"
+    expect result == CommandResult { exit_code: 2, stderr }
     return
   }
 
