@@ -43,9 +43,9 @@ An address is written as `0x1a0`, and a FUNCTION or a TARGET is a name or an add
 decimal number from 4 to 2^32 - 1. Lines can be in any order, and `#` starts a comment. Target lists,
 limits and assumptions are taken on trust.
 
-The file is UTF-8 text of up to 256 MiB. A longer one is refused with `it's too large`. Where a
-refusal quotes a word of more than 80 characters, from the file or from `--only`, it gives the first
-80 and `...`.
+The file is UTF-8 text of up to 256 MiB. A longer one is refused with `it's too large`, and one that
+isn't UTF-8 is refused at the first line that isn't. Where a refusal quotes a word of more than 80
+characters, from the file or from `--only`, it gives the first 80 and `...`.
 
 If an address has several names, its limit has to be given by address, and counts appearances under
 all of the names together. They may be different functions that a linker folded into one, so a limit
@@ -254,7 +254,7 @@ higher than it has to be is only tested. So is that it's unknown in exactly the 
 
 **Proved outright**
 - Every word of the image is decoded as the table of opcodes says.
-- Parsing the task file's text always ends, and never panics.
+- Parsing the task file's bytes always ends, and never panics.
 - A walk that isn't refused has kept to its limit on code, counted as under "Too much code". That the
   limit is 20,000,000, that nothing within it is refused, and that the command stops at once on passing
   it are only tested.

@@ -58,7 +58,7 @@ fn read_image(file: cli.File) -> Image {
 }
 
 fn read_setup(file: cli.File, image: Image) -> Setup {
-  setup.parse(io.read_text(file.path(), max_bytes: setup.max_file_size), image)
+  setup.parse(io.read(file.path(), max_bytes: setup.max_file_size), image)
 }
 
 spec fn is_enough(image: Image, tasks: Setup, stack: Stack, bytes: Int) -> Bool {

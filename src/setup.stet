@@ -38,10 +38,12 @@ type Reader {
   setup: Setup = Setup {},
 }
 
-pub fn parse(text: Str, image: Image) -> Setup {
+pub fn parse(bytes: [u8], image: Image) -> Setup {
   claim never panics
   claim terminates
 
+  text = bytes.utf8()
+    else fail Error { line_number: first_line_not_utf8(bytes), message: "it isn't UTF-8 text" }
   var reader = Reader { image }
 
   // Names are read first and sizes last, so that the order of the lines doesn't matter.
@@ -55,6 +57,14 @@ pub fn parse(text: Str, image: Image) -> Setup {
   if reader.setup.tasks.is_empty() { fail Error { line_number: none, message: "there's no task" } }
 
   take reader.setup
+}
+
+fn first_line_not_utf8(bytes: [u8]) -> Int? {
+  for index, line in bytes.split('\n') {
+    if line.utf8() is none { return index + 1 }
+  }
+
+  none
 }
 
 // Calls `read` with the words of each line that has any, apart from its comment.

@@ -29,3 +29,7 @@ assert run_on("/dev/zero") == (2, b"", b'stackdepth: "/dev/zero": it\'s too larg
 
 code, output, reason = run_padded(b"", MAX_SIZE)
 assert (code, output, reason) == (2, b"", b"stackdepth: tasks:1: %s... isn't a kind of line\n" % (rb"\x00" * 80)), reason[:500]
+
+with open("tasks", "wb") as file:
+    file.write(b"\n" * (MAX_SIZE - 1) + b"\xe9")
+assert run_on("tasks") == (2, b"", b"stackdepth: tasks:%d: it isn't UTF-8 text\n" % MAX_SIZE)
