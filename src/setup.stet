@@ -69,7 +69,8 @@ fn first_line_not_utf8(bytes: [u8]) -> Int? {
 
 // Calls `read` with the words of each line that has any, apart from its comment.
 fn each_line(text: Str, read: fn([Str]) fails Mistake) {
-  for index, line in text.lines() {
+  // A list of the lines could take sixteen times the memory of the file.
+  for index, line in text.trim_prefix("\u{feff}").split('\n') {
     // An editor may show what follows as a line of its own, and losing a handler would be unsafe.
     for char in line.trim().chars {
       name = line_break_name(char) else continue

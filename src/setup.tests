@@ -61,6 +61,8 @@ test "a task isn't lost in the target list above it" {
 
 test mistake_in {
   "\u{c}\n\u{c}task 0x0 # é\u{c}\n\rtask 0x4" => "none"
+  "\u{feff}task 0x0\r\n"                     => "none"
+  "\u{feff}\u{feff}\ntask 0x0"               => "1: \u{feff} isn't a kind of line"
   "task 0x0\nlimit 0x0 1\nlimit 0x4 4294967295" => "none"
   "limit 0x0"                                => "1: expected `limit FUNCTION COUNT`"
   "limit 0x0 0"                              => "1: a limit has to be from 1 to 4294967295"

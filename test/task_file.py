@@ -33,3 +33,7 @@ assert (code, output, reason) == (2, b"", b"stackdepth: tasks:1: %s... isn't a k
 with open("tasks", "wb") as file:
     file.write(b"\n" * (MAX_SIZE - 1) + b"\xe9")
 assert run_on("tasks") == (2, b"", b"stackdepth: tasks:%d: it isn't UTF-8 text\n" % MAX_SIZE)
+
+with open("tasks", "wb") as file:
+    file.write(b"task 0x0".rjust(MAX_SIZE, b"\n"))
+assert run_on("tasks") == (0, expected, b"")
