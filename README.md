@@ -270,9 +270,10 @@ No proof covers running out of memory.
   exactly if there are no limits. With limits it does so if the chain has no warning, and each call
   can be skipped without skipping any other code. A well-formed program is unknown exactly when it can
   reach a cycle with no limit.
-- With random assumptions and interrupt stacks, the emulator never goes over any stack's bound, and
-  meets it exactly if there are no limits. An interrupt stack is unknown just as a bounded task would
-  be. Sizes just below, at and above each bound get the right lines and exit code.
+- With random assumptions, some with `noreturn`, and interrupt stacks, the emulator never goes over
+  any stack's bound, and meets it exactly if there are no limits. An interrupt stack is unknown just
+  as a bounded task would be. Sizes just below, at and above each bound get the right lines and exit
+  code.
 - What `--only` shows is only tested. On random programs, it prints just the chosen parts of the full
   report, and has the same exit code. Exit 1 or 4 always comes with the name of a stack that causes
   it. It's also run on a full image with 100,000 tasks left out, and on a task whose recursion isn't
@@ -290,7 +291,10 @@ No proof covers running out of memory.
   In that model, a path ends at a missing target list, and at a function that never returns.
 - src/machine.stet follows the emulator down random paths, without interrupts.
 - Images of raw bytes, and damaged images and task files, get answers or a reason. However a line of
-  the task file ends, the next one is read or the file is refused.
+  the task file ends, the next one is read or the file is refused. Long words are cut in every kind
+  of line, and bytes that aren't UTF-8 are refused at the right line.
+- Task files of 256 MiB, one byte more, and endless zeros. The worst that was tried, one target list
+  that fills the file, took 7 s and 4.4 GB.
 - Each reason for an unknown answer, each mistake in a task file, and that a function is analyzed once
   though 2^80 paths or 100,000 tasks lead to it, whether or not it has a bound.
 - Full images of 16 MiB. On four cores, one with 130,000 functions took 0.25 s and 150 MB, of which
