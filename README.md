@@ -275,9 +275,9 @@ No proof covers running out of memory.
   as a bounded task would be. Sizes just below, at and above each bound get the right lines and exit
   code.
 - What `--only` shows is only tested. On random programs, it prints just the chosen parts of the full
-  report, and has the same exit code. Exit 1 or 4 always comes with the name of a stack that causes
-  it. It's also run on a full image with 100,000 tasks left out, and on a task whose recursion isn't
-  searched because of other tasks' recursions.
+  report, has the same exit code, and names a stack that causes any exit of 1 or 4. It's also run on a
+  full image with 100,000 tasks left out, and on a task whose recursion isn't searched because of
+  other tasks' recursions.
 - The emulator confirms each printed frame's size, address and callee. The frames form one call chain
   that keeps the limits, except in a recursion that the chain warns of, which has to be above the
   ceiling. In one that's searched, each call has one line, in an order in which a chain first makes
