@@ -191,6 +191,22 @@ total. Each instruction counts once for every function that reaches it, and an i
 target list counts once more for each target listed. As soon as the total is more than 20,000,000,
 the command stops with no report, says `too much code to follow` on standard error, and exits with 2.
 
+## Limits
+
+These can make an answer wrong:
+- Nothing ties a task file to its image, so one that's stale or cut short can pass. Addresses can move
+  at every link, so bring the file up to date each time.
+- An `assume` by name holds for every name of its address, so it has to be true of all the functions
+  that were folded there.
+
+These can make it too cautious:
+- A jump into a `noreturn` function's code doesn't enter it, and is followed. The function that jumps
+  there returns if that code does.
+- Past the 20,000,000 that one run searches, the order of the lines can decide which of equally large
+  recursions is left out.
+- A size can be called short by a bound that has the warning of several limits, and its line under
+  `sizes:` doesn't repeat that warning.
+
 ## The processor
 
 An image is the raw memory from address 0, up to 16 MiB. An instruction is an aligned, big-endian
