@@ -65,6 +65,25 @@ test "an unknown task says why, and doesn't spoil the others" with scenarios {
     """)
 }
 
+test "each kind of code that can't be followed has its own explanation" with scenarios {
+  source = "a: word 0; b: jump 64; c: release 4; d: reserve 8; ret"
+  expect run(source, "task a\ntask b\ntask c\ntask d") == printed(1, """
+    task a: unknown, because of a
+
+    task b: unknown, because of b
+
+    task c: unknown, because of c
+
+    task d: unknown, because of d
+
+    problems:
+      0x000000 in a: the word isn't an instruction
+      0x000004 in b: it goes on at an address that's unaligned or outside the image
+      0x000008 in c: it pops more than it pushed
+      0x000010 in d: it returns or tail-calls without popping all that it pushed
+    """)
+}
+
 test "the heaviest handler of each priority is added to the task" with scenarios {
   source = """
     main: reserve 16; halt
@@ -82,6 +101,19 @@ test "the heaviest handler of each priority is added to the task" with scenarios
           12  log is deepest at 0x000028
           20  interrupt at priority 9 enters tick
            4  tick is deepest at 0x000024
+    """)
+}
+
+test "of two handlers that are equally heavy, the first in the file is shown" with scenarios {
+  source = "idle: halt; spi: reserve 8; release 8; ret; uart: push 2; pop 2; ret; tick: ret"
+  tasks = "task idle\ninterrupt tick 255\ninterrupt uart 2\ninterrupt spi 2"
+  expect run(source, tasks) == printed(0, """
+    task idle: 60 bytes
+           4  idle is deepest at 0x000000
+          20  interrupt at priority 2 enters uart
+          12  uart is deepest at 0x000010
+          20  interrupt at priority 255 enters tick
+           4  tick is deepest at 0x00001c
     """)
 }
 
@@ -115,6 +147,16 @@ test "an indirect call or jump goes to the worst of its targets" with scenarios 
     task main: 46 bytes
           12  main calls large at 0x000028
           34  large is deepest at 0x000018
+    """)
+}
+
+test "a jump's target lists add up, and a function with no name is given by address"
+    with scenarios {
+  source = "push 2; jump r; halt; call 20; halt; reserve 20; release 20; ret"
+  expect run(source, "task 0x0\ntargets 0x4 0xc\ntargets 0x4 0x8") == printed(0, """
+    task 0x000000: 36 bytes
+          12  0x000000 calls 0x000014 at 0x00000c
+          24  0x000014 is deepest at 0x000014
     """)
 }
 
@@ -372,6 +414,14 @@ test "a task, a handler or any callee can be assumed, and then joins no recursio
     """)
 }
 
+test "an assumption by name holds for every name of its address" with scenarios {
+  expect run("{folded}; main: call a; halt", "task main\nassume b 100") == printed(0, """
+    task main: 104 bytes
+           4  main calls a at 0x000014
+         100  a is assumed
+    """)
+}
+
 test "an assumed function may return, even if its code doesn't" with scenarios {
   source = "main: call {each("stop", "thunk")}; reserve 50; halt; thunk: tail stop; stop: halt"
   expect run(source, "task main\nassume stop 8") == printed(0, """
@@ -548,8 +598,21 @@ test "a short stack outranks an unknown task, which affects only its own block" 
 }
 
 test "a task that's listed twice has its size compared twice" with scenarios {
-  expect run("main: halt", "task main\ntask 0x0\nsize main 5").stdout
-    .ends_with("\nsizes:\n" + "  task main: 5 given, 1 spare\n".repeat(2))
+  source = "main: push 1; call stop; word 0; stop: halt"
+  spare = each(0, 1)
+  expect run(source, "task main\ntask 0x0\nsize main {12 + spare}") == printed(0, """
+    task main: 12 bytes
+           8  main calls stop at 0x000004
+           4  stop is deepest at 0x00000c
+
+    task main: 12 bytes
+           8  main calls stop at 0x000004
+           4  stop is deepest at 0x00000c
+
+    sizes:
+      task main: {12 + spare} given, {spare} spare
+      task main: {12 + spare} given, {spare} spare
+    """)
 }
 
 test "a handler can't be given a size" with scenarios {
@@ -650,6 +713,22 @@ test "a shown stack that's unknown doesn't explain exit 4" with scenarios {
   result = run(kernel, "{kernel_tasks}\ntask boot\nsize irq 100", "--only boot")
   expect result.exit_code == 4
   expect result.stderr == "stackdepth: stack irq isn't shown, and is 32 short\n"
+}
+
+test "an interrupt stack that isn't shown is named after the whole report" with scenarios {
+  source = "boot: setsp r; uart: reserve 28; release 28; ret"
+  tasks = "task boot\ninterrupt uart 2\nstack irq from 2\nsize irq 24\nsize boot 64"
+  report = """
+    task boot: unknown, because of boot
+
+    sizes:
+      task boot: 64 given, unknown
+
+    problems:
+      0x000000 in boot: the stack pointer is set from a register
+    """
+  expect run(source, tasks, "--only boot")
+    == printed_with_reason(4, report, "stack irq isn't shown, and is 8 short")
 }
 
 test "no other stack is named if a shown one gives the exit code" with scenarios {
@@ -756,6 +835,11 @@ test "a task file that isn't UTF-8 is refused at its first bad line" with scenar
   latin_1: [u8] = [0xe9]
   tasks = concat(["task 0x0 # é\r\n\n# caf", latin_1, "\n# ", latin_1])
   expect run_files(assemble("halt").image.bytes, tasks) == refused("tasks:3: it isn't UTF-8 text")
+}
+
+test "a handler that a lone CR hides in a comment gets the file refused" with scenarios {
+  expect run("main: halt; tick: ret", "\n\ntask main # boots\rinterrupt tick 1")
+    == refused("tasks:3: a line has to end with LF, and not just CR")
 }
 
 test "a task file needs a task" with scenarios {
