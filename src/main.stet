@@ -1,14 +1,13 @@
 import cli
 import io
 import system
-import ./allocation { Allocation }
-import ./analysis
+import ./analysis { Analysis }
 import ./choice { Choice }
-import ./failure { Failure }
 import ./isa { Image }
 import ./machine
+import ./outcome { Outcome }
 import ./report { Report }
-import ./setup { Setup, Stack }
+import ./setup { Error, Setup, Stack, max_file_size, parse, shortened }
 import ./walk
 
 // Bounds each task's stack and each interrupt stack, from a Wren's IMAGE and a file of TASKS.
@@ -27,25 +26,25 @@ Options is cli.Cli { image as "IMAGE", tasks as "TASKS", only as "--only WHAT" }
 
 fn main() -> u8 {
   // Apart from `--help`, only a report can end with 0.
-  claim if succeeds and result == 0 { read_image never called or print_report returned 0 }
+  claim if succeeds and result == 0 { read_image never called or check_stacks returned 0 }
 
   options = cli.read<Options>("stackdepth") catch e { return cli.report(e) }
   image = read_image(options.image) catch e { return complain(2, "{e}") }
-  tasks = read_setup(options.tasks, image) catch e {
+  setup = read_setup(options.tasks, image) catch e {
     return match e {
       io.Error(reason) => complain(2, "{reason}")
-      setup.Error(mistake) => {
+      Error(mistake) => {
         line = if mistake.line_number is some(number) { ":{number}" } else { "" }
         complain(2, "{options.tasks.text()}{line}: {mistake.message}")
       }
     }
   }
 
-  shown = Choice(tasks, options.only.map(it => it.text())) catch e {
-    return complain(2, "{setup.shortened(e.word)} isn't a task or an interrupt stack")
+  shown = Choice(setup, options.only.map(it => it.text())) catch e {
+    return complain(2, "{shortened(e.word)} isn't a task or an interrupt stack")
   }
 
-  print_report(image, tasks, shown) catch e {
+  check_stacks(image, setup, shown) catch e {
     return match e {
       walk.TooMuchCode(_) => complain(2, "too much code to follow")
       io.Error(reason) => complain(3, "output was lost: {reason}")
@@ -58,94 +57,83 @@ fn read_image(file: cli.File) -> Image {
 }
 
 fn read_setup(file: cli.File, image: Image) -> Setup {
-  setup.parse(io.read(file.path(), max_bytes: setup.max_file_size), image)
+  parse(io.read(file.path(), max_bytes: max_file_size), image)
 }
 
-spec fn is_enough(image: Image, tasks: Setup, stack: Stack, bytes: Int) -> Bool {
-  starts = tasks.interrupt_stacks.keys()
-  machine.is_enough(image, tasks.hints, tasks.interrupts, starts, stack, bytes)
+spec fn is_enough(image: Image, setup: Setup, stack: Stack, bytes: Int) -> Bool {
+  starts = setup.interrupt_stacks.keys()
+  machine.is_enough(image, setup.hints, setup.interrupts, starts, stack, bytes)
 }
 
-spec fn are_sizes_enough(image: Image, tasks: Setup, stacks: [Stack]) -> Bool {
+spec fn are_sizes_enough(image: Image, setup: Setup, stacks: [Stack]) -> Bool {
   every stack in stacks {
-    if tasks.sizes.get(stack) is some(given) { is_enough(image, tasks, stack, given) }
+    if setup.sizes.get(stack) is some(given) { is_enough(image, setup, stack, given) }
   }
 }
 
-// Returns the exit code.
-fn print_report(image: Image, tasks: Setup, shown: Choice) -> u8 {
+// Prints the report, and returns the exit code.
+fn check_stacks(image: Image, setup: Setup, shown: Choice) -> u8 {
   // A number that's reported under a stack's title is enough for that stack.
   claim before Report.block(_, title, answer) {
-    any stack in tasks.stacks() {
-      title == tasks.title(stack)
-        and if answer is :bounded(chain) { is_enough(image, tasks, stack, chain.bytes) }
+    any stack in setup.stacks() {
+      title == setup.title(stack)
+        and if answer is :bounded(chain) { is_enough(image, setup, stack, chain.bytes) }
     }
   }
 
   // Exit 0 means that every stack's size is enough, whichever stacks are shown.
-  claim if succeeds and result == 0 { are_sizes_enough(image, tasks, tasks.stacks()) }
-
-  stacks = tasks.stacks()
-  var outcome: Failure? = none
-  io.with_stdout(add => { outcome = write_report(image, tasks, stacks, shown, add) })
-  cause = outcome else return 0
-  if shown.has(cause.stack) { return cause.exit_code() }
-
-  verdict = match cause.reason {
-    :unknown => "unknown"
-    :short_by(bytes) => "{bytes} short"
-  }
-
-  complain(cause.exit_code(), "{tasks.title(cause.stack)} isn't shown, and is {verdict}")
-}
-
-// Returns the stack that gives the exit code, or none if that's 0.
-fn write_report(
-  image: Image,
-  tasks: Setup,
-  stacks: [Stack],
-  shown: Choice,
-  add: fn([u8]) fails io.Error,
-) -> Failure? {
-  claim if succeeds and result is none { are_sizes_enough(image, tasks, stacks) }
+  claim if succeeds and result == 0 { are_sizes_enough(image, setup, setup.stacks()) }
 
   // Every task is analyzed, shown or not: the exit code covers them all, and they share the limit
   // on searches, so leaving one out could change another's bound.
-  found = analysis.analyze(image, tasks)
-  report = Report { setup: tasks, functions: found.functions() }
-  var is_first_block = true, allocations = List<Allocation>(), failures = List<Failure>()
-  for index, stack in stacks {
-    invariant if failures.is_empty() { are_sizes_enough(image, tasks, stacks[..index]) }
+  found = analysis.analyze(image, setup)
+  outcomes = judge_stacks(setup, found)
+  report = Report { setup, functions: found.functions() }
+  print_report(report, found, outcomes, shown)
 
-    bound = if shown.has(stack) {
-      answer = found.answer(stack)
-      if not is_first_block { add("\n") }
-      add(report.block(tasks.title(stack), answer))
-      is_first_block = false
-      answer.bound()
-    } else {
-      found.bound(stack)
+  cause = outcome.deciding(outcomes, shown) else return 0
+  if shown.has(cause.stack) { return cause.exit_code() }
+  complain(cause.exit_code(), report.not_shown(cause))
+}
+
+fn judge_stacks(setup: Setup, found: Analysis) -> List<Outcome> {
+  proved require identical(found.checked.hints, setup.hints)
+  proved require found.sources == setup.interrupts, found.starts == setup.interrupt_stacks.keys()
+  spec image = found.checked.image
+  claim if every it in result { it.exit_code() == 0 } {
+    are_sizes_enough(image, setup, setup.stacks())
+  }
+
+  stacks = setup.stacks()
+  var outcomes = List<Outcome>()
+  for index, stack in stacks {
+    invariant if every it in outcomes { it.exit_code() == 0 } {
+      are_sizes_enough(image, setup, stacks[..index])
     }
 
-    if bound is none { failures.push(Failure { stack, reason: :unknown }) }
-    if tasks.sizes.get(stack) is some(given) {
-      allocation = Allocation { stack, given, bound }
-      allocations.push(allocation)
-      if allocation.shortfall() is some(bytes) {
-        failures.push(Failure { stack, reason: :short_by(bytes) })
-      }
-
-      if bound is some(needed) {
-        proof machine.more_is_enough(
-          image, tasks.hints, tasks.interrupts, found.starts, stack, needed, given,
-        )
-      }
+    (bound, given) = (found.bound(stack), setup.sizes.get(stack))
+    if outcome.judge(stack, bound, given) is some(it) { outcomes.push(it) }
+    if bound is some(needed) and given is some(size) {
+      proof machine.more_is_enough(
+        image, setup.hints, setup.interrupts, found.starts, stack, needed, size,
+      )
     }
   }
 
-  add(report.sizes(allocations.filter(it => shown.has(it.stack))))
-  add(report.problems(shown.reached_functions(tasks, found.checked)))
-  failure.deciding(failures, shown)
+  outcomes
+}
+
+fn print_report(report: Report, found: Analysis, outcomes: [Outcome], shown: Choice) {
+  setup = report.setup
+  io.with_stdout(add => {
+    for index, stack in setup.stacks().filter(it => shown.has(it)) {
+      if index > 0 { add("\n") }
+      add(report.block(setup.title(stack), found.answer(stack)))
+    }
+
+    add(report.sizes(outcomes.filter(it => shown.has(it.stack))))
+    add(report.problems(shown.reached_functions(setup, found.checked)))
+  })
 }
 
 fn complain(exit_code: u8, message: Str) -> u8 {

@@ -1,8 +1,8 @@
 // The text that the command prints.
-import ./allocation { Allocation }
 import ./analysis { Answer }
 import ./chain { Frame }
 import ./isa { address_text }
+import ./outcome { Outcome, Verdict }
 import ./program { Function, FunctionId }
 import ./setup { Setup }
 
@@ -43,22 +43,29 @@ fn Report.describe(self, frame: Frame) -> Text {
   }
 }
 
-// It's empty if no sizes were given.
-pub fn Report.sizes(self, allocations: [Allocation]) -> Text {
-  if allocations.is_empty() { return "" }
-
-  var text = "\nsizes:\n"
-  for it in allocations {
-    verdict = match it.bound {
-      none => "unknown"
-      some(_) if it.shortfall() is some(bytes) => "{bytes} short"
-      some(bound) => "{it.given - bound} spare"
-    }
-
-    text.add("  {@setup.title(it.stack)}: {it.given} given, {verdict}\n")
+// It's empty if none of these stacks was given a size.
+pub fn Report.sizes(self, outcomes: [Outcome]) -> Text {
+  var text = ""
+  for it in outcomes {
+    given = it.given else continue
+    if text.is_empty() { text.add("\nsizes:\n") }
+    text.add("  {@setup.title(it.stack)}: {given} given, {verdict_text(it.verdict)}\n")
   }
 
   text
+}
+
+// Explains an exit code that comes from a stack which the report leaves out.
+pub fn Report.not_shown(self, cause: Outcome) -> Text {
+  "{@setup.title(cause.stack)} isn't shown, and is {verdict_text(cause.verdict)}"
+}
+
+fn verdict_text(verdict: Verdict) -> Text {
+  match verdict {
+    :spare(bytes) => "{bytes} spare"
+    :unknown => "unknown"
+    :short_by(bytes) => "{bytes} short"
+  }
 }
 
 // Lists every problem that was found in these functions. It's empty if there are none.
