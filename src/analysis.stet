@@ -1,11 +1,12 @@
 // Puts the steps together, to give an answer for each stack.
-part pileup
-
-import ./chain { ByteCount, Chain, Frame }
-import ./checked { CheckedBounds, bound_at, run_fits }
-import ./interrupts { Handler }
-import ./isa { Address, Image, Level, Priority, interrupt_entry_size, task_level }
-import ./machine { Layer, Place }
+import ./chain { ByteCount, Chain }
+import ./checked { CheckedBounds, bound_at }
+import ./isa { Address, Image, Priority }
+import ./machine { Place }
+import ./pileup {
+  Pileup, are_all_known, chosen_are_heaviest, is_pileup, is_total, pile_up, share_of_pileup,
+  sum_is_enough,
+}
 import ./program { Function, FunctionId }
 import ./setup { Interrupt, Setup, Stack }
 
@@ -17,9 +18,6 @@ pub fn Answer.bound(self) -> ByteCount? {
   if self is :bounded(frames) { frames.bytes } else { none }
 }
 
-// The worst pileup of handlers. Every task has the same share of it, so that's worked out once.
-type Pileup = bounded(handlers: List<Handler>, on_tasks: Chain) | unknown(List<FunctionId>)
-
 pub type Analysis {
   pub readonly checked: CheckedBounds,
   pub readonly sources: ProofOnly<List<Interrupt>>,
@@ -27,51 +25,6 @@ pub type Analysis {
   pileup: Pileup,
 }
   claim is_pileup(@checked, @sources, @starts, @pileup)
-
-pub spec fn are_all_known(checked: CheckedBounds, sources: [Interrupt]) -> Bool {
-  every source in sources { bound_at(checked, source.handler) is not none }
-}
-
-// What these handlers put on one stack if they're all at their bounds at once.
-pub spec fn weight(checked: CheckedBounds, place: Place, stack: [Interrupt]) -> Int {
-  machine.bytes_on(place, stack.map(it => at_its_bound(checked, it)))
-}
-
-pub spec fn at_its_bound(checked: CheckedBounds, source: Interrupt) -> Layer {
-  Layer { priority: source.priority, bytes: bound_at(checked, source.handler) else 0 }
-}
-
-pub spec data Nesting { stack: [Interrupt] }
-
-// Some handlers that can nest put just this much on a stack, and none put more.
-pub spec fn is_heaviest(
-  checked: CheckedBounds,
-  sources: [Interrupt],
-  place: Place,
-  bytes: Int,
-) -> Bool {
-  opaque
-  (any it: Nesting {
-    machine.can_nest(sources, it.stack) and weight(checked, place, it.stack) == bytes
-  })
-    and every it: Nesting {
-      if machine.can_nest(sources, it.stack) { weight(checked, place, it.stack) <= bytes }
-    }
-}
-
-spec fn is_pileup(
-  checked: CheckedBounds,
-  sources: [Interrupt],
-  starts: [Priority],
-  pileup: Pileup,
-) -> Bool {
-  match pileup {
-    :bounded(handlers, on_tasks) => are_all_known(checked, sources)
-      and are_worst(checked, sources, handlers)
-      and is_heaviest(checked, sources, Place { starts, from: 0 }, on_tasks.bytes)
-    :unknown(_) => not are_all_known(checked, sources)
-  }
-}
 
 pub fn analyze(image: Image, setup: Setup) -> Analysis {
   claim if succeeds {
@@ -137,20 +90,6 @@ pub fn Analysis.bound(self, stack: Stack) -> ByteCount? {
   total
 }
 
-pub spec fn is_total(
-  checked: CheckedBounds,
-  sources: [Interrupt],
-  starts: [Priority],
-  stack: Stack,
-  bytes: Int,
-) -> Bool {
-  match stack {
-    :of_task(task) => bound_at(checked, task) is some(own)
-      and is_heaviest(checked, sources, Place { starts, from: 0 }, bytes - own)
-    :from_priority(from) => is_heaviest(checked, sources, Place { starts, from }, bytes)
-  }
-}
-
 fn Analysis.task_answer(self, task: Address) -> Answer {
   claim (result is :bounded(_))
     == (bound_at(@checked, task) is not none and are_all_known(@checked, @sources))
@@ -186,60 +125,4 @@ fn Analysis.interrupt_stack_answer(self, start: Priority) -> Answer {
     }
     :unknown(path) => :unknown(path)
   }
-}
-
-fn pile_up(checked: CheckedBounds, sources: [Interrupt], starts: [Priority]) -> Pileup {
-  claim is_pileup(checked, sources, starts, result)
-
-  bounds = checked.bounds
-  var handlers = List<Handler>()
-  for at, source in sources {
-    invariant are_handlers_of(checked, sources[..at], handlers)
-
-    function = checked.id_of(source.handler)
-    bytes = bounds.of(function) else return :unknown(bounds.path_to_problem(function))
-    handlers.push(Handler { function, priority: source.priority, bytes })
-  }
-
-  chosen = interrupts.worst_pileup(handlers)
-  proof chosen_are_heaviest(checked, sources, Place { starts, from: 0 }, chosen)
-  on_tasks = share_of_pileup(checked, chosen, starts, task_level)
-  :bounded(chosen, on_tasks)
-}
-
-// The frames that these nested handlers put on the stack that starts at `from`.
-fn share_of_pileup(
-  checked: CheckedBounds,
-  handlers: [Handler],
-  starts: [Priority],
-  from: Level,
-) -> Chain {
-  proved require every handler in handlers { has_its_bound(checked, handler) }
-  spec place = Place { starts, from }
-  claim result.bytes == machine.bytes_on(place, interrupts.layers_of(handlers))
-
-  // An interrupt's own bytes go on the stack that was in use when it came.
-  var frames = Chain(), was_in_use = interrupts.runs_on(starts, from, task_level)
-  spec layers = interrupts.layers_of(handlers)
-  for at, handler in handlers {
-    // The frames so far are what the processor would have put on this stack.
-    invariant frames.bytes == machine.bytes_on(place, layers[..at])
-    invariant was_in_use == machine.runs_on(place, machine.top_priority(layers[..at]))
-
-    runs_here = interrupts.runs_on(starts, from, handler.priority)
-    if runs_here {
-      frames.push(Frame {
-        size: if was_in_use { interrupt_entry_size } else { 0 },
-        use: :entering_handler(handler.function, handler.priority),
-      })
-
-      checked.bounds.add_frames(handler.function, edit frames)
-    } else if was_in_use {
-      frames.push(Frame { size: interrupt_entry_size, use: :leaving_stack })
-    }
-
-    was_in_use = runs_here
-  }
-
-  frames
 }

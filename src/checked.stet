@@ -58,13 +58,6 @@ pub spec fn bound_at(checked: CheckedBounds, entry: Address) -> ByteCount? {
   if own.is_known and checked.bounds.functions.get(id)?.entry == entry { own.bound } else { none }
 }
 
-// The type's claim, for one run.
-pub proof fn run_fits(checked: CheckedBounds, entry: Address, choices: [Size]) {
-  claim if bound_at(checked, entry) is some(bytes) {
-    machine.fits(checked.hints, machine.run(checked.image, checked.hints, entry, choices), bytes)
-  }
-}
-
 pub fn CheckedBounds.id_of(self, entry: Address) -> FunctionId {
   claim result < @bounds.functions.size and @bounds.functions[result].entry == entry
   claim @bounds.of(result) == bound_at(self, entry)

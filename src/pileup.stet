@@ -1,93 +1,103 @@
-// The proof that the handlers which are chosen put the most on each stack of any that can nest, and
-// that the sum is enough.
-part of analysis
+// Finds the worst pileup of interrupt handlers, and each stack's share of it.
+//
+// A handler can interrupt a task, or a handler of a lower priority, at any instruction. So one
+// handler of each priority can be in progress, each at its own worst. However the priorities are
+// divided among stacks, that same pileup is the worst for each of them.
+part nesting
 
-// Whether each handler has its source's function and priority, and that function's bound.
-spec fn are_handlers_of(checked: CheckedBounds, sources: [Interrupt], handlers: [Handler]) -> Bool {
-  handlers.size == sources.size and every i, handler in handlers {
-    has_its_bound(checked, handler) and source_of(checked, handler) == sources[i]
+import ./chain { ByteCount, Chain, Frame }
+import ./checked { CheckedBounds, bound_at }
+import ./isa { Level, Priority, interrupt_entry_size, max_priority, task_level }
+import ./machine { Layer, Place }
+import ./program { FunctionId }
+import ./setup { Interrupt, Stack }
+
+// `bytes` is the bound of its function.
+pub data Handler { function: FunctionId, priority: Priority, bytes: ByteCount }
+
+// The worst pileup of handlers. Every task has the same share of it, so that's worked out once.
+pub type Pileup = bounded(handlers: List<Handler>, on_tasks: Chain) | unknown(List<FunctionId>)
+
+pub fn pile_up(checked: CheckedBounds, sources: [Interrupt], starts: [Priority]) -> Pileup {
+  claim is_pileup(checked, sources, starts, result)
+
+  bounds = checked.bounds
+  var handlers = List<Handler>()
+  for at, source in sources {
+    invariant are_handlers_of(checked, sources[..at], handlers)
+
+    function = checked.id_of(source.handler)
+    bytes = bounds.of(function) else return :unknown(bounds.path_to_problem(function))
+    handlers.push(Handler { function, priority: source.priority, bytes })
   }
+
+  chosen = worst_pileup(handlers)
+  proof chosen_are_heaviest(checked, sources, Place { starts, from: 0 }, chosen)
+  on_tasks = share_of_pileup(checked, chosen, starts, task_level)
+  :bounded(chosen, on_tasks)
 }
 
-spec fn has_its_bound(checked: CheckedBounds, handler: Handler) -> Bool {
-  handler.function < checked.bounds.figures.size
-    and checked.bounds.figures[handler.function].is_known
-    and checked.bounds.figures[handler.function].bound == handler.bytes
-    and bound_at(checked, source_of(checked, handler).handler) == handler.bytes
-}
+// Returns the heaviest handler of each priority, lowest priority first.
+fn worst_pileup(handlers: [Handler]) -> List<Handler> {
+  // It could really happen.
+  claim can_nest(result) and every chosen in result { handlers.has(chosen) }
+  claim outweighs(result, handlers)
 
-spec fn source_of(checked: CheckedBounds, handler: Handler) -> Interrupt {
-  entry = checked.bounds.functions.get(handler.function)?.entry else 0
-  Interrupt { handler: entry, priority: handler.priority }
-}
-
-// What `worst_pileup` claims of handlers, in terms of the task file's interrupts.
-spec fn are_worst(checked: CheckedBounds, sources: [Interrupt], chosen: [Handler]) -> Bool {
-  interrupts.can_nest(chosen)
-    and (every it in chosen {
-      has_its_bound(checked, it) and sources.has(source_of(checked, it))
-    })
-    and every source in sources {
-      any it in chosen {
-        it.priority == source.priority and it.bytes >= at_its_bound(checked, source).bytes
-      }
+  var pileup = List<Handler>()
+  for priority in 1..max_priority + 1 {
+    invariant every chosen in pileup { chosen.priority < priority and handlers.has(chosen) }
+    invariant every handler in handlers {
+      if handler.priority < priority { has_match(pileup, handler) }
     }
-}
 
-proof fn chosen_are_heaviest(
-  checked: CheckedBounds,
-  sources: [Interrupt],
-  place: Place,
-  chosen: [Handler],
-) {
-  require are_worst(checked, sources, chosen)
-
-  spec layers = interrupts.layers_of(chosen)
-  claim is_heaviest(checked, sources, place, machine.bytes_on(place, layers))
-
-  heaviest = Nesting { stack: chosen.map(it => source_of(checked, it)) }
-  prove heaviest.stack.map(it => at_its_bound(checked, it)) == layers
-  prove every nesting: Nesting {
-    if machine.can_nest(sources, nesting.stack) {
-      weight(checked, place, nesting.stack) <= machine.bytes_on(place, layers)
-    }
-  } by {
-    interrupts.outweighs_in_total(place, layers, nesting.stack.map(it => at_its_bound(checked, it)))
+    rivals = handlers.filter(handler => handler.priority == priority)
+    if rivals.max_by(handler => handler.bytes) is some(heaviest) { pileup.push(heaviest) }
   }
+
+  pileup
 }
 
-// The task and each handler are within their own bounds, and those handlers are a nesting.
-proof fn sum_is_enough(
+// The frames that these nested handlers put on the stack that starts at `from`.
+pub fn share_of_pileup(
   checked: CheckedBounds,
-  sources: [Interrupt],
+  handlers: [Handler],
   starts: [Priority],
-  stack: Stack,
-  bytes: Int,
-) {
-  require are_all_known(checked, sources), is_total(checked, sources, starts, stack, bytes)
-  claim machine.is_enough(checked.image, checked.hints, sources, starts, stack, bytes)
+  from: Level,
+) -> Chain {
+  proved require every handler in handlers { has_its_bound(checked, handler) }
+  spec place = Place { starts, from }
+  claim result.bytes == machine.bytes_on(place, layers_of(handlers))
 
-  place = Place { starts, from: if stack is :from_priority(start) { start } else { 0 } }
-  prove every moment: machine.Snapshot {
-    if machine.can_nest(sources, moment.handlers.map(it => it.source)) {
-      machine.snapshot_fits(checked.image, checked.hints, starts, stack, moment, bytes)
+  // An interrupt's own bytes go on the stack that was in use when it came.
+  var frames = Chain(), was_in_use = runs_on(starts, from, task_level)
+  spec layers = layers_of(handlers)
+  for at, handler in handlers {
+    // The frames so far are what the processor would have put on this stack.
+    invariant frames.bytes == machine.bytes_on(place, layers[..at])
+    invariant was_in_use == machine.runs_on(place, machine.top_priority(layers[..at]))
+
+    runs_here = runs_on(starts, from, handler.priority)
+    if runs_here {
+      frames.push(Frame {
+        size: if was_in_use { interrupt_entry_size } else { 0 },
+        use: :entering_handler(handler.function, handler.priority),
+      })
+
+      checked.bounds.add_frames(handler.function, edit frames)
+    } else if was_in_use {
+      frames.push(Frame { size: interrupt_entry_size, use: :leaving_stack })
     }
-  } by {
-    handlers_fit(checked, place, moment.handlers)
+
+    was_in_use = runs_here
   }
+
+  frames
 }
 
-// Handlers at any point of their code put no more on a stack than they would at their bounds.
-proof fn handlers_fit(checked: CheckedBounds, place: Place, handlers: [machine.InProgress]) {
-  require every it in handlers { bound_at(checked, it.source.handler) is not none }
+// Whether code at this level runs on the stack that starts at `from`. The interrupt stacks start at
+// `starts`.
+fn runs_on(starts: [Priority], from: Level, level: Level) -> Bool {
+  claim result == machine.runs_on(Place { starts, from }, level)
 
-  spec states =
-    handlers.map(it => machine.run(checked.image, checked.hints, it.source.handler, it.choices))
-  spec layers = handlers.map(it => machine.layer_of(checked.image, checked.hints, it))
-  claim every state in states { state.status is not :gone_wrong }
-  claim if every state in states { machine.is_within_limits(checked.hints, state) } {
-    machine.bytes_on(place, layers) <= weight(checked, place, handlers.map(it => it.source))
-  }
-
-  if handlers.last() is some(top) { handlers_fit(checked, place, handlers[..handlers.size - 1]) }
+  from <= level and not starts.any(start => from < start <= level)
 }
