@@ -72,6 +72,10 @@ pub spec fn layers_of(stack: [Handler]) -> [Layer] {
   stack.map(it => Layer { priority: it.priority, bytes: it.bytes })
 }
 
+spec fn bytes_of(portions: [Portion]) -> Int {
+  portions.sum(it => it.pushed + (it.handler?.bytes else 0))
+}
+
 spec fn has_match(pileup: [Handler], handler: Handler) -> Bool {
   any chosen in pileup {
     chosen.priority == handler.priority and chosen.bytes >= handler.bytes

@@ -33,7 +33,7 @@ pub fn pile_up(checked: CheckedBounds, sources: [Interrupt], starts: [Priority])
 
   chosen = worst_pileup(handlers)
   proof chosen_are_heaviest(checked, sources, Place { starts, from: 0 }, chosen)
-  on_tasks = share_of_pileup(checked, chosen, starts, task_level)
+  on_tasks = share_frames(checked, chosen, starts, task_level)
   :bounded(chosen, on_tasks)
 }
 
@@ -57,38 +57,65 @@ fn worst_pileup(handlers: [Handler]) -> List<Handler> {
   pileup
 }
 
-// The frames that these nested handlers put on the stack that starts at `from`.
-pub fn share_of_pileup(
+// What one interrupt puts on a stack: the processor's own bytes, if it came while that stack was in
+// use, and then its handler, if that runs there.
+data Portion { pushed: Size, handler: Handler? }
+
+// What these nested handlers put on the stack that starts at `from`.
+fn share(handlers: [Handler], starts: [Priority], from: Level) -> List<Portion> {
+  spec place = Place { starts, from }
+  spec layers = layers_of(handlers)
+  claim bytes_of(result) == machine.bytes_on(place, layers)
+  claim every portion in result {
+    if portion.handler is some(it) { handlers.has(it) }
+  }
+
+  var portions = List<Portion>(), was_in_use = runs_on(starts, from, task_level)
+  for at, handler in handlers {
+    // The portions so far are what the processor would have put on this stack.
+    invariant bytes_of(portions) == machine.bytes_on(place, layers[..at])
+    invariant was_in_use == machine.runs_on(place, machine.top_priority(layers[..at]))
+
+    runs_here = runs_on(starts, from, handler.priority)
+    if was_in_use or runs_here {
+      portions.push(Portion {
+        pushed: if was_in_use { interrupt_entry_size } else { 0 },
+        handler: if runs_here { handler } else { none },
+      })
+    }
+
+    was_in_use = runs_here
+  }
+
+  portions
+}
+
+pub fn share_bytes(handlers: [Handler], starts: [Priority], from: Level) -> ByteCount {
+  claim result == machine.bytes_on(Place { starts, from }, layers_of(handlers))
+
+  share(handlers, starts, from).sum(it => it.pushed + (it.handler?.bytes else 0))
+}
+
+pub fn share_frames(
   checked: CheckedBounds,
   handlers: [Handler],
   starts: [Priority],
   from: Level,
 ) -> Chain {
   proved require every handler in handlers { has_its_bound(checked, handler) }
-  spec place = Place { starts, from }
-  claim result.bytes == machine.bytes_on(place, layers_of(handlers))
+  claim result.bytes == machine.bytes_on(Place { starts, from }, layers_of(handlers))
 
-  // An interrupt's own bytes go on the stack that was in use when it came.
-  var frames = Chain(), was_in_use = runs_on(starts, from, task_level)
-  spec layers = layers_of(handlers)
-  for at, handler in handlers {
-    // The frames so far are what the processor would have put on this stack.
-    invariant frames.bytes == machine.bytes_on(place, layers[..at])
-    invariant was_in_use == machine.runs_on(place, machine.top_priority(layers[..at]))
+  portions = share(handlers, starts, from)
+  var frames = Chain()
+  for at, Portion { pushed, handler } in portions {
+    invariant frames.bytes == bytes_of(portions[..at])
 
-    runs_here = runs_on(starts, from, handler.priority)
-    if runs_here {
-      frames.push(Frame {
-        size: if was_in_use { interrupt_entry_size } else { 0 },
-        use: :entering_handler(handler.function, handler.priority),
-      })
-
-      checked.bounds.add_frames(handler.function, edit frames)
-    } else if was_in_use {
-      frames.push(Frame { size: interrupt_entry_size, use: :leaving_stack })
+    if handler is some(it) {
+      frames.push(Frame { size: pushed, use: :entering_handler(it.function, it.priority) })
+      checked.bounds.add_frames(it.function, edit frames)
+    } else {
+      frames.push(Frame { size: pushed, use: :leaving_stack })
     }
-
-    was_in_use = runs_here
   }
 
   frames
