@@ -12,8 +12,9 @@
 // charged in this way, and its chain gets a warning.
 import graph
 import ./certificate { Figures }
+import ./causes { Causes, report_recursion }
 import ./chain { ByteCount, Chain, Frame }
-import ./program { Call, Function, FunctionId, Problem }
+import ./program { Call, Function, FunctionId }
 import ./search { Candidate, Search, Tally }
 
 // The heaviest way on from a function: its bytes, and the call that it starts with, if any.
@@ -23,15 +24,10 @@ data Route { bytes: ByteCount = 0, call: Call? = none }
 // `last` is the one that takes the exit.
 data Recursion { bytes: ByteCount, last: FunctionId, rounds: List<Frame>, has_several_limits: Bool }
 
-// Why a function has no bound: it has a problem itself, or this callee is the nearest to one.
-type Cause = own_problem | callee(FunctionId)
-
 pub type Bounds {
   pub readonly functions: List<Function>,
   groups: graph.Components,
-
-  // Only the functions that have no bound are here.
-  causes: Map<FunctionId, Cause>,
+  causes: Causes,
 
   // For each function, the route up to the next limited function of its group.
   rounds: List<Route>,
@@ -70,7 +66,7 @@ fn propose(take functions: List<Function>) -> Bounds {
 
   cycles = uncounted_calls.strongly_connected_components()
   report_recursion(edit functions, cycles)
-  causes = find_causes(functions, calls)
+  causes = Causes(functions, calls)
 
   // The sort is stable, so inside a group, a function still comes after its uncounted callees.
   var order = cycles.order.filter(id => not causes.has(id))
@@ -96,39 +92,6 @@ fn propose(take functions: List<Function>) -> Bounds {
   }
 
   bounds
-}
-
-fn report_recursion(edit functions: [Function], cycles: graph.Components) {
-  for id, edit function in functions {
-    cycle = cycles.labels[id]
-    call = function.calls.first_where(it => cycles.labels[it.callee] == cycle) else continue
-
-    // A function with a limit is on no cycle, even if it calls itself.
-    if function.limit is none {
-      function.problems.push(Problem { site: call.site, kind: :no_limit })
-    }
-  }
-}
-
-// Searches back from all the problems at once, so a function comes after its nearest callees.
-fn find_causes(functions: [Function], calls: graph.Graph) -> Map<FunctionId, Cause> {
-  troubled =
-    List.filled_by(functions.size, id => id).filter(id => not functions[id].problems.is_empty())
-  var causes = Map<FunctionId, Cause>(), distances = List.filled(functions.size, Int.max_value())
-
-  // allow(slow-guard): it's checked once, for the whole program.
-  for id in calls.reversed().reachable(troubled) {
-    if not functions[id].problems.is_empty() {
-      (causes[id], distances[id]) = (:own_problem, 0)
-      continue
-    }
-
-    nearest = calls.successors(id).min_by(callee => distances[callee])
-      else panic("the search came from a callee")
-    (causes[id], distances[id]) = (:callee(nearest), distances[nearest] + 1)
-  }
-
-  causes
 }
 
 fn Bounds.find_routes(edit self, id: FunctionId) {
@@ -305,11 +268,5 @@ fn Bounds.add_searched(self, entered: FunctionId, edit chain: Chain) -> Function
 pub fn Bounds.path_to_problem(self, start: FunctionId) -> List<FunctionId> {
   require @of(start) is none
 
-  var path: List<FunctionId> = [start], id = start
-  while @causes[id] is :callee(next) {
-    path.push(next)
-    id = next
-  }
-
-  path
+  @causes.path_to_problem(start)
 }

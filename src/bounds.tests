@@ -1,6 +1,6 @@
 import random
 import ./assembler { assemble }
-import ./program { Hints, Limit }
+import ./program { Hints, Limit, Problem }
 import ./walk
 
 // The function at address 0 is number 0.
