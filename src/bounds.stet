@@ -175,8 +175,7 @@ fn Bounds.figures_of(self, id: FunctionId) -> Figures {
       bound: member.bound,
       price: member.price,
       exit: @exits[id].bytes,
-      uncharged: 0,
-      table: member.table,
+      cover: :table(member.table),
     }
   }
 
@@ -192,7 +191,7 @@ fn Bounds.figures_of(self, id: FunctionId) -> Figures {
     bound: @known_bound(id),
     price: if is_limited { @rounds[id].bytes } else { 0 },
     exit: @exits[id].bytes,
-    uncharged,
+    cover: :uncharged(uncharged),
   }
 }
 

@@ -14,15 +14,19 @@ pub data Figures {
   bound: ByteCount,
 
   // What a chain is charged each time that this function appears in it. Only a function with a
-  // limit has a price.
+  // limit has a price. It's in bytes, unless the function has a table. Then it's a place value, as
+  // tables.stet explains.
   price: ByteCount,
 
-  // A chain from here uses at most `exit`, or else at most `uncharged` plus its charges in this
-  // group. If it has a table, that takes the place of `uncharged`.
+  // A chain from here uses at most `exit`, or else what `cover` allows for its charges in this
+  // group.
   exit: ByteCount,
-  uncharged: ByteCount,
-  table: Frozen<Table>? = none,
+  cover: Cover,
 }
+
+pub type Cover =
+  | uncharged(ByteCount)  // so many bytes, plus the charges
+  | table(Frozen<Table>)  // what a search found for that charge
 
 // One function's frame in a chain that could really happen.
 pub data Link { function: Size, size: Size }
@@ -88,24 +92,22 @@ spec fn covers_function(
   own: Figures,
 ) -> Bool {
   group_allowance = allowance(functions, figures, own.group, functions.size)
-  function.problems.size == 0
-    and function.peak <= own.exit <= own.bound
-    and if own.table is some(table) {
-      has_place_values(functions, figures, own.group, functions.size)
-        and covers_table(figures, function, own, table.value, group_allowance)
-    } else {
-      own.uncharged + group_allowance <= own.bound
-        and (function.limit is none or own.exit <= own.uncharged + own.price)
-    }
+  function.problems.size == 0 and function.peak <= own.exit <= own.bound and match own.cover {
+    :table(table) => has_place_values(functions, figures, own.group, functions.size)
+      and covers_table(figures, function, own, table.value, group_allowance)
+    :uncharged(bytes) => bytes + group_allowance <= own.bound
+      and (function.limit is none or own.exit <= bytes + own.price)
+  }
 }
 
 spec fn covers_call(own: Figures, call: Call, callee: Function, next: Figures) -> Bool {
   if not next.is_known { return false }
   if next.group != own.group { return call.held + next.bound <= own.exit }
   (callee.limit is not none or call.held + next.exit <= own.exit)
-    and match (own.table, next.table) {
-      (none, none) => call.held + next.uncharged <= own.uncharged + own.price
-      (some(table), some(next_table)) => covers_rounds(table.value, call, callee, next_table.value)
+    and match (own.cover, next.cover) {
+      (:uncharged(bytes), :uncharged(next_bytes)) => call.held + next_bytes <= bytes + own.price
+      (:table(table), :table(next_table)) =>
+        covers_rounds(table.value, call, callee, next_table.value)
       else => false
     }
 }
@@ -133,12 +135,15 @@ pub fn check(functions: [Function], figures: [Figures]) -> Bool {
     if not function.problems.is_empty() { return false }
     if not function.peak <= own.exit <= own.bound { return false }
     group = groups[own.group]
-    if own.table is some(table) {
-      if not group.has_place_values { return false }
-      if not check_table(figures, function, own, table.value, group.allowance) { return false }
-    } else {
-      if own.uncharged + group.allowance > own.bound { return false }
-      if function.limit is not none and own.exit > own.uncharged + own.price { return false }
+    match own.cover {
+      :table(table) => {
+        if not group.has_place_values { return false }
+        if not check_table(figures, function, own, table.value, group.allowance) { return false }
+      }
+      :uncharged(bytes) => {
+        if bytes + group.allowance > own.bound { return false }
+        if function.limit is not none and own.exit > bytes + own.price { return false }
+      }
     }
 
     if not function.calls.all(call => check_call(functions, figures, own, call)) { return false }
@@ -158,9 +163,10 @@ fn check_call(functions: [Function], figures: [Figures], own: Figures, call: Cal
   if next.group != own.group { return call.held + next.bound <= own.exit }
   callee = functions[call.callee]
   (callee.limit is not none or call.held + next.exit <= own.exit)
-    and match (own.table, next.table) {
-      (none, none) => call.held + next.uncharged <= own.uncharged + own.price
-      (some(table), some(next_table)) => check_rounds(table.value, call, callee, next_table.value)
+    and match (own.cover, next.cover) {
+      (:uncharged(bytes), :uncharged(next_bytes)) => call.held + next_bytes <= bytes + own.price
+      (:table(table), :table(next_table)) =>
+        check_rounds(table.value, call, callee, next_table.value)
       else => false
     }
 }
@@ -235,20 +241,20 @@ proof fn chain_fits(functions: [Function], figures: [Figures], links: [Link]) {
   spec total = links.sum(link => link.size)
   spec charge = charges(figures, links, own.group, functions.size)
   claim total <= own.bound
-  claim if own.table is some(table) {
-    if functions[id].limit is none {
+  claim match own.cover {
+    :table(table) => if functions[id].limit is none {
       total <= own.exit or fits_a_round(figures, table.value, charge, total)
     } else {
       total <= heaviest_from(figures, id, charge)
     }
-  } else {
-    total <= own.uncharged + charge or (functions[id].limit is none and total <= own.exit)
+    :uncharged(bytes) =>
+      total <= bytes + charge or (functions[id].limit is none and total <= own.exit)
   }
 
   rest = links[1..]
   charges_are_allowed(functions, figures, links, own.group, functions.size)
   if links.size > 1 { chain_fits(functions, figures, rest) }
-  if own.table is some(table) {
+  if own.cover is :table(table) {
     prove total <= own.exit or fits_a_round(figures, table.value, charge - own.price, total)
     if functions[id].limit is some(limit) {
       charge_shows_appearance(functions, figures, links, id)

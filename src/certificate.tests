@@ -21,13 +21,13 @@ fn example_tables() -> List<Table> {
 }
 
 fn example_figures(tables: [Table] = example_tables()) -> List<Figures> {
-  main = Figures { is_known: true, group: 0, bound: 49, price: 0, exit: 49, uncharged: 0 }
+  main = Figures { is_known: true, group: 0, bound: 49, price: 0, exit: 49, cover: :uncharged(0) }
   member = Figures { ..main, group: 1 }
   [
     main,
-    Figures { ..member, bound: 45, price: 1, exit: 10, table: Frozen.of(tables[0]) },
-    Figures { ..member, bound: 35, price: 3, exit: 25, table: Frozen.of(tables[1]) },
-    Figures { ..member, bound: 50, price: 0, exit: 5, table: Frozen.of(tables[2]) },
+    Figures { ..member, bound: 45, price: 1, exit: 10, cover: :table(Frozen.of(tables[0])) },
+    Figures { ..member, bound: 35, price: 3, exit: 25, cover: :table(Frozen.of(tables[1])) },
+    Figures { ..member, bound: 50, price: 0, exit: 5, cover: :table(Frozen.of(tables[2])) },
   ]
 }
 
@@ -53,7 +53,7 @@ test "the check refuses tables with too low a bound, or for other prices or limi
   match each(0..4) {
     0 => figures[each(0..4)].bound -= 1
     1 => figures[2].price = 2
-    2 => figures[each(1..4)].table = none
+    2 => figures[each(1..4)].cover = :uncharged(0)
     else => functions[each(1, 2)].limit = 3
   }
 

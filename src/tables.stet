@@ -46,7 +46,7 @@ spec fn has_place_values(
 
 spec fn heaviest_from(figures: [Figures], id: Int, charge: Int) -> Int {
   if not 0 <= id < figures.size { return 0 }
-  table = figures[id].table else return 0
+  :table(table) = figures[id].cover else return 0
   if 0 <= charge < table.heaviest.size { table.heaviest[charge] } else { 0 }
 }
 
@@ -111,7 +111,9 @@ fn check_table(
     if not includes(charge, price, limit) { continue }
     if not own.exit <= bytes <= own.bound { return false }
     for round in table.rounds {
-      after = figures.get(round.to)?.table?.heaviest.get(charge - price) else return false
+      next = figures.get(round.to) else return false
+      :table(next_table) = next.cover else return false
+      after = next_table.heaviest.get(charge - price) else return false
       if round.bytes + after > bytes { return false }
     }
   }
