@@ -4,8 +4,8 @@
 // exit. How it can go on from such a function depends only on how often each of them may still
 // appear. That's its budget, which is one number with a digit for each, as tables.stet explains.
 // The search goes through every budget, from the smallest up.
-import ./certificate { Round, Table }
-import ./chain { ByteCount }
+import ./certificate { Figures, Round, Table }
+import ./chain { ByteCount, Chain, Frame }
 import ./program { Call, Function, FunctionId }
 
 // README.md gives these figures, for one recursion and for all those of a run.
@@ -40,15 +40,13 @@ pub fn size_to_search(functions: [Function], members: [u32]) -> Size? {
   if limit_count > 1 { size } else { none }
 }
 
-// What was found for a function. If it has a limit, `price` is its digit's place value.
-pub data Member { bound: ByteCount, price: Size, table: Frozen<Table> }
+// A chain goes from one function to this limited one so many times.
+data Leg { from: FunctionId, to: FunctionId, times: Size }
 
-// How often a chain takes each round, in the order in which it first does, and whose exit it takes.
-data Tour { rounds: List<((FunctionId, FunctionId), Size)>, last: FunctionId }
+// A chain's legs, in the order in which it first takes them, and the function whose exit it takes.
+data Tour { legs: List<Leg>, last: FunctionId }
 
 pub type Search {
-  pub readonly members: Map<FunctionId, Member> = Map(),
-
   // The heaviest chain from each function with a limit. It may be far longer than what's printed of
   // it, so it's only traced once.
   tours: Map<FunctionId, Tour> = Map(),
@@ -59,15 +57,13 @@ pub type Search {
 
 pub fn Search.new() -> Search { Search {} }
 
-// Searches one recursion, whose functions each come after their callees that have no limit.
-// `exit_of` gives the most that a chain from a function uses if it meets no more of these limits.
-pub fn Search.add(
-  edit self,
-  functions: [Function],
-  members: [u32],
-  exit_of: fn(FunctionId) -> ByteCount,
-) {
-  var draft = Draft { rows: Map.of(members, id => (FunctionId(id), Row { exit: exit_of(id) })) }
+// Completes the figures of one recursion, which have their exits so far. Each member comes after
+// its callees that have no limit.
+pub fn Search.add(edit self, functions: [Function], members: [u32], edit figures: [Figures]) {
+  var draft = Draft {
+    rows: Map.of(members, id => (FunctionId(id), Row { exit: figures[id].exit })),
+  }
+
   for id in members { draft.rows[id].rounds = draft.rounds_from(functions, id) }
   full_budget = draft.fill_in(functions)
 
@@ -83,35 +79,56 @@ pub fn Search.add(
   for i, id in members {
     row = draft.rows.swap_remove(id) else panic("each function has a row")
     table = Table { rounds: take row.rounds, heaviest: take row.heaviest }
-    @members[id] = Member { bound: ways[i].bytes, price: row.price, table: Frozen.of(table) }
+    edit own = figures[id]
+    (own.bound, own.price) = (ways[i].bytes, row.price)
+    own.cover = :table(Frozen.of(table))
   }
 }
 
 // How often a chain makes each of a function's calls, in the order in which it first makes them.
-pub type Tally = Map<(FunctionId, Call), Size>
+type Tally = Map<(FunctionId, Call), Size>
 
-// Counts the calls of the heaviest chain from here, up to the function whose exit it takes. Returns
-// that function.
-pub fn Search.count_calls(self, entered: FunctionId, edit tally: Tally) -> FunctionId {
-  var first = entered
-  if @lead_ins.get(entered) is some(limited) {
-    @count_round(entered, limited, 1, edit tally)
-    first = limited
+// Adds one frame for each call that the heaviest chain from here makes inside its recursion, even
+// on its way to the exit. Returns the last function of the recursion that it's in.
+pub fn Search.add_frames(
+  self,
+  figures: [Figures],
+  exit_calls: [Call?],
+  entered: FunctionId,
+  edit chain: Chain,
+) -> FunctionId {
+  var tally = Tally(), id = entered
+  if @lead_ins.get(id) is some(limited) {
+    count_calls(figures, Leg { from: id, to: limited, times: 1 }, edit tally)
+    id = limited
   }
 
-  tour = @tours.get(first) else return entered
-  for ((from, to), times) in tour.rounds { @count_round(from, to, times, edit tally) }
-  tour.last
+  if @tours.get(id) is some(tour) {
+    for leg in tour.legs { count_calls(figures, leg, edit tally) }
+    id = tour.last
+  }
+
+  while exit_calls[id] is some(call) and figures[call.callee].group == figures[id].group {
+    tally.get_or_insert((id, call), 0) += 1
+    id = call.callee
+  }
+
+  for (caller, call), times in tally {
+    chain.push(Frame { size: call.held, times, use: :calling(caller, call) })
+  }
+
+  id
 }
 
-fn Search.count_round(self, from: FunctionId, to: FunctionId, times: Size, edit tally: Tally) {
-  var id = from
+fn count_calls(figures: [Figures], leg: Leg, edit tally: Tally) {
+  var id = leg.from
   loop {
-    round = @members[id].table.rounds.first_where(it => it.to == to)
+    :table(table) = figures[id].cover else panic("each function that was searched has a table")
+    round = table.rounds.first_where(it => it.to == leg.to)
       else panic("a round goes on from each of its functions")
-    tally.get_or_insert((id, round.call), 0) += times
+    tally.get_or_insert((id, round.call), 0) += leg.times
     id = round.call.callee
-    if id == to { return }
+    if id == leg.to { return }
   }
 }
 
@@ -120,7 +137,7 @@ type Draft { rows: Map<FunctionId, Row> }
 
 data Row {
   exit: ByteCount,
-  price: Size = 0,
+  price: Size = 0,  // the place value of its digit
   rounds: List<Round> = [],
   heaviest: List<ByteCount> = [],  // by budget
 }
@@ -187,12 +204,12 @@ fn Draft.heaviest_way(self, id: FunctionId, budget: Size) -> Way {
 }
 
 fn Draft.trace(self, start: FunctionId, full_budget: Size) -> Tour {
-  var rounds = Map<(FunctionId, FunctionId), Size>(), id = start, budget = full_budget
+  var counts = Map<(FunctionId, FunctionId), Size>(), id = start, budget = full_budget
   while @heaviest_way(id, budget).next is some(next) {
-    rounds.get_or_insert((id, next), 0) += 1
+    counts.get_or_insert((id, next), 0) += 1
     budget -= @rows[id].price
     id = next
   }
 
-  Tour { rounds: rounds.map((round, times) => (round, times)), last: id }
+  Tour { legs: counts.map(((from, to), times) => Leg { from, to, times }), last: id }
 }
