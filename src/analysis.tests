@@ -3,7 +3,7 @@ import graph
 import random
 import server/scenarios
 import ./audit { expect_real_chain }
-import ./main
+import ./command { refused, run_files }
 import ./printout { Answer, read_answers }
 import ./samples {
   Firmware, Sample, random_bytes, random_code, random_functions, random_kernel,
@@ -18,7 +18,7 @@ const programs_per_seed = 10
 data Outcome { bound: Int, truth: Int, has_warning: Bool }
 
 fn answers_of(firmware: Firmware) -> List<Answer> {
-  read_answers(firmware, main.run_files(firmware.machine.memory, firmware.task_file))
+  read_answers(firmware, run_files(firmware.machine.memory, firmware.task_file))
 }
 
 // Returns none for a stack that's unknown. It also checks each printed chain against the image.
@@ -82,7 +82,7 @@ test "an unknown answer names a shortest series of calls to a problem" (seed: u3
   count = 1 + rng.below(12)
   (functions, callees) = random_functions(edit rng, count)
   firmware = Sample { ..functions, tasks: List.filled_by(count, f => "f{f}") }.build()
-  result = main.run_files(firmware.machine.memory, firmware.task_file)
+  result = run_files(firmware.machine.memory, firmware.task_file)
 
   // There are no limits, so a function has a problem if it's on a cycle.
   calls = graph.Graph.of_lists(callees)
@@ -183,13 +183,12 @@ test "a limit is only trusted if it can't be meant for just one of several funct
   }
 
   rng.shuffle(edit lines)
-  result = main.run_files(firmware.machine.memory, lines.map(it => it.0).join("\n"))
+  result = run_files(firmware.machine.memory, lines.map(it => it.0).join("\n"))
   if lines.find_where(it => it.2) is some(index) {
-    stderr = "stackdepth: tasks:{index + 1}: give this limit by address\n"
-    expect result == scenarios.CommandResult { exit_code: 2, stderr }
+    expect result == refused("tasks:{index + 1}: give this limit by address")
   } else {
     expect result.exit_code == 0
-    expect result == main.run_files(firmware.machine.memory, lines.map(it => it.1).join("\n"))
+    expect result == run_files(firmware.machine.memory, lines.map(it => it.1).join("\n"))
   }
 }
 
@@ -257,7 +256,7 @@ test "sizes add just their own section, and the exit code says whether they're e
     with scenarios {
   var rng = random.new(seed)
   firmware = random_kernel(edit rng)
-  before = main.run_files(firmware.machine.memory, firmware.task_file)
+  before = run_files(firmware.machine.memory, firmware.task_file)
   (blocks, problems) = before.stdout.cut_text("\nproblems:\n")
   titles = blocks.split_text("\n\n").map(block => block.cut_text(": ").0)
 
@@ -282,6 +281,6 @@ test "sizes add just their own section, and the exit code says whether they're e
   var lines = sizes.map((title, given) => "size {title.words().list()[1]} {given}\n")
   rng.shuffle(edit lines)
   ending = if problems is some(list) { "\nproblems:\n{list}" } else { "" }
-  expect main.run_files(firmware.machine.memory, lines.join("") + firmware.task_file)
+  expect run_files(firmware.machine.memory, lines.join("") + firmware.task_file)
     == scenarios.CommandResult { exit_code, stdout: "{blocks}{section}{ending}" }
 }

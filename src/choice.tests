@@ -1,7 +1,7 @@
 // Compares what `--only` prints with the full report, cut down as README.md says.
 import random { Rng }
 import server/scenarios { CommandResult }
-import ./main
+import ./command { run_files }
 import ./samples { Sample, random_functions }
 
 // Keeps the parts of a report that are about stacks with these titles, or these functions.
@@ -91,7 +91,7 @@ fn try_choices(edit rng: Rng) {
   var followed = copy callees
   for f in assumed { followed[f].clear() }
 
-  full = main.run_files(firmware.machine.memory, firmware.task_file)
+  full = run_files(firmware.machine.memory, firmware.task_file)
   several = List.filled_by(1 + rng.below(3), _ => "{stacks[rng.below(stacks.size)]}")
   for chosen in [several] + stacks.map(name => List.filled(1, name)) {
     var options = "", titles = List<Text>()
@@ -110,7 +110,7 @@ fn try_choices(edit rng: Rng) {
       add_reached(followed, f, edit reached)
     }
 
-    result = main.run_files(firmware.machine.memory, firmware.task_file, "{options}image tasks")
+    result = run_files(firmware.machine.memory, firmware.task_file, "{options}image tasks")
     expect_parts(result, full, titles, reached.keys())
   }
 }

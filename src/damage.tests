@@ -2,7 +2,7 @@
 import random { Rng }
 import server/scenarios { CommandResult }
 import ./assembler { assemble }
-import ./main
+import ./command { refused, run_files }
 import ./samples { random_code, random_kernel }
 
 const files_per_seed = 10
@@ -40,8 +40,7 @@ fn expect_answers_or_reason(result: CommandResult, task_file: [u8]) {
     var at = 0
     while task_file.decode_char(at) is some((_, size)) { at += size }
     line = 1 + task_file[..at].count(byte => byte == '\n')
-    stderr = "stackdepth: tasks:{line}: it isn't UTF-8 text\n"
-    expect result == CommandResult { exit_code: 2, stderr }
+    expect result == refused("tasks:{line}: it isn't UTF-8 text")
     return
   }
 
@@ -77,14 +76,14 @@ test "a damaged task file or image gets answers or a reason" (seed: u32) with sc
       else => for _ in 0..=rng.below(3) { damage_bytes(edit rng, edit image) }
     }
 
-    expect_answers_or_reason(main.run_files(image, tasks), tasks)
+    expect_answers_or_reason(run_files(image, tasks), tasks)
   }
 }
 
 test "any bytes at all get answers or a reason" (image: List<u8>, tasks: List<u8>, has_task: Bool)
     with scenarios {
   task_file = concat([if has_task { "task 0x0\n" } else { "" }, tasks])
-  expect_answers_or_reason(main.run_files(image, task_file), task_file)
+  expect_answers_or_reason(run_files(image, task_file), task_file)
 }
 
 // A word of this many characters, which means the same at any length. An address is padded in the
@@ -128,7 +127,7 @@ test "whatever the mistake, long words get the same reason as short ones, cut to
         line.map(it => if words.has(it) { stretched(it, length) } else { "{it}" }).join(" ")
       })
 
-      main.run_files(assemble("halt; jump r").image.bytes, text.join("\n"))
+      run_files(assemble("halt; jump r").image.bytes, text.join("\n"))
     })
 
     var reason = copy results[0].stderr
@@ -153,14 +152,14 @@ test "however a line ends, the next one is read or the file is refused" (seed: u
   task_file = firmware.task_file.replace("limit i0 ", "limit 0x0 ") + "function task 0x0\n"
   var lines = task_file.lines().map(line => "{line}")
   rng.shuffle(edit lines)
-  expected = main.run_files(firmware.machine.memory, lines.join("\n"))
+  expected = run_files(firmware.machine.memory, lines.join("\n"))
   expect expected.exit_code < 2
 
   at = rng.below(lines.size - 1)
   if rng.below(2) == 0 { lines[at].add(" # note") }
   for ending in line_breaks.chars {
     text = "{lines[..at + 1].join("\n")}{ending}{lines[at + 1..].join("\n")}"
-    result = main.run_files(firmware.machine.memory, text)
+    result = run_files(firmware.machine.memory, text)
     if ending == '\n' or result.exit_code != 2 { expect result == expected }
   }
 }

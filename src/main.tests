@@ -1,34 +1,7 @@
 // These tests run the real main on a simulated machine.
-import server/scenarios { CommandResult, run_command, start_command }
+import server/scenarios { start_command }
 import ./assembler { assemble }
-
-pub fn run_files(image: [u8], tasks: [u8], arguments: Str = "image tasks") -> CommandResult {
-  var result = CommandResult {}
-  scenarios.run(main, autostart: false, files: [("image", image), ("tasks", tasks)], () => {
-    result = run_command(arguments)
-  })
-
-  result
-}
-
-// Every label in the source is given a `function` line, after the lines in `tasks`.
-fn run(source: Str, tasks: Str, options: Str = "") -> CommandResult {
-  assembly = assemble(source)
-  names = assembly.labels.map((name, address) => "\nfunction {name} 0x{address.hex(1)}")
-  run_files(assembly.image.bytes, tasks + names.join(""), "{options} image tasks")
-}
-
-fn printed(exit_code: u8, lines: Str) -> CommandResult {
-  CommandResult { exit_code, stdout: "{lines}\n" }
-}
-
-fn printed_with_reason(exit_code: u8, lines: Str, reason: Str) -> CommandResult {
-  CommandResult { ..printed(exit_code, lines), stderr: "stackdepth: {reason}\n" }
-}
-
-fn refused(message: Str) -> CommandResult {
-  CommandResult { exit_code: 2, stderr: "stackdepth: {message}\n" }
-}
+import ./command { printed, printed_with_reason, refused, run, run_files }
 
 test "each task gets its bound and the chain responsible" with scenarios {
   source = """
