@@ -1,7 +1,10 @@
 import random
 import ./assembler { assemble }
 import ./program { Hints, Limit, Problem }
+import ./sources { even_and_odd }
 import ./walk
+
+const countdown = "f: reserve 6; branch out; call f; out: reserve 1; release 7; ret"
 
 // The function at address 0 is number 0.
 fn bounds_of(source: Str, limits: [(Str, Limit)] = []) -> Bounds {
@@ -61,8 +64,6 @@ test "a problem far down makes the answer unknown, even off the heaviest chain" 
   expect bounds.of(0) is none and bounds.path_to_problem(0) == [0, 1, 2]
 }
 
-const countdown = "f: reserve 6; branch out; call f; out: reserve 1; release 7; ret"
-
 test "a function appears as often as its limit allows, and the last time is at its peak" {
   expect frame_sizes(countdown, [("f", 1)]) == [11]
   expect frame_sizes(countdown, [("f", 3)]) == [10, 10, 11]
@@ -75,11 +76,6 @@ test "the largest limit takes no longer, and its bound is exact" {
 test "a limit on a function that isn't recursive changes nothing" {
   expect frame_sizes("main: call f; halt; f: push 1; halt", [("main", 5), ("f", 9)]) == [4, 8]
 }
-
-const even_and_odd = """
-  even: reserve 6; branch a; call odd; a: release 6; ret
-  odd: reserve 16; branch b; call even; b: release 16; ret
-  """
 
 test "one limit on a cycle is enough, wherever the cycle is entered" {
   expect frame_sizes(even_and_odd, [("even", 2)]) == [10, 20, 10, 20]

@@ -2,6 +2,32 @@
 import server/scenarios { start_command }
 import ./assembler { assemble }
 import ./command { printed, printed_with_reason, refused, run, run_files }
+import ./sources { even_and_odd, folded, kernel, kernel_core }
+
+const parser = """
+  main: call expr; halt
+  expr: reserve 16; call term; release 16; ret
+  term: reserve 16; call factor; release 16; ret
+  factor: reserve 32; branch out; call expr; out: release 32; ret
+  """
+
+const kernel_tasks = """
+  task control\ntask idle\nassume yield 36\ninterrupt uart 2\ninterrupt adc 3\nstack irq from 2
+  """
+
+const irq_block = """
+  stack irq: 132 bytes
+         0  interrupt at priority 2 enters uart
+        20  uart calls parse at 0x000038
+        64  parse is deepest at 0x000018
+        20  interrupt at priority 3 enters adc
+        28  adc is deepest at 0x000044
+  """
+
+const four_tasks =
+  "control: reserve 8; halt; boot: setsp r; idle: reserve 28; halt; log: reserve 60; halt"
+
+const control_block = "task control: 12 bytes\n      12  control is deepest at 0x000000"
 
 test "each task gets its bound and the chain responsible" with scenarios {
   source = """
@@ -187,8 +213,6 @@ test "a recursion's frames are printed once, with how often they repeat" with sc
     """)
 }
 
-const folded = "a: b: reserve 16; branch out; call a; out: release 16; ret"
-
 test "a limit on one of two folded functions isn't trusted for the other" with scenarios {
   expect run(folded, "task b\nlimit {each("a", "b")} 2")
     == refused("tasks:2: give this limit by address")
@@ -201,13 +225,6 @@ test "a limit by address counts appearances under every name" with scenarios {
           20  a is deepest at 0x000000
     """)
 }
-
-const parser = """
-  main: call expr; halt
-  expr: reserve 16; call term; release 16; ret
-  term: reserve 16; call factor; release 16; ret
-  factor: reserve 32; branch out; call expr; out: release 32; ret
-  """
 
 test "a second limit that's true doesn't spoil the answer" with scenarios {
   expect run(parser, "task main\nlimit expr 8\nlimit term 100") == printed(0, """
@@ -233,11 +250,6 @@ test "a recursion with one limit keeps its rounds apart from its exit, whatever 
           36  factor is deepest at 0x000028
     """)
 }
-
-const even_and_odd = """
-  even: reserve 6; branch a; call odd; a: release 6; ret
-  odd: reserve 16; branch b; call even; b: release 16; ret
-  """
 
 test "a chain keeps several limits at once, from where it enters the recursion" with scenarios {
   expect run(even_and_odd, "task even\ntask odd\nlimit even 1\nlimit odd 5") == printed(0, """
@@ -337,18 +349,6 @@ test "a cycle of tail calls is unknown, and so are paths that meet unevenly" wit
       0x000010 in odd: two paths meet with different amounts on the stack
     """)
 }
-
-const kernel = """
-  control: reserve 8; again: call parse; call yield; jump again
-  idle: call yield; jump idle
-  parse: reserve 60; release 60; ret
-  yield: push 7; setsp r; pop 7; ret
-  uart: reserve 16; call parse; release 16; ret
-  adc: reserve 24; release 24; ret
-  tick: tail yield
-  fault: reserve 8; halt
-  boot: jump yield
-  """
 
 test "a context switch that's assumed is one frame" with scenarios {
   expect run(kernel, "task control\ntask idle\nassume yield 36") == printed(0, """
@@ -593,19 +593,6 @@ test "a handler can't be given a size" with scenarios {
     == refused("tasks:5: adc isn't a task or an interrupt stack")
 }
 
-const kernel_tasks = """
-  task control\ntask idle\nassume yield 36\ninterrupt uart 2\ninterrupt adc 3\nstack irq from 2
-  """
-
-const irq_block = """
-  stack irq: 132 bytes
-         0  interrupt at priority 2 enters uart
-        20  uart calls parse at 0x000038
-        64  parse is deepest at 0x000018
-        20  interrupt at priority 3 enters adc
-        28  adc is deepest at 0x000044
-  """
-
 test "--only shows a task's block and its size" with scenarios {
   tasks = "{kernel_tasks}\nsize control 128\nsize idle 64\nsize irq 132"
   expect run(kernel, tasks, "--only control") == printed(0, """
@@ -665,11 +652,6 @@ test "a stack that isn't shown still counts toward the exit code" with scenarios
   expect run(kernel, "{kernel_tasks}\ntask boot\nsize boot 64", "--only idle").exit_code == 1
 }
 
-const four_tasks =
-  "control: reserve 8; halt; boot: setsp r; idle: reserve 28; halt; log: reserve 60; halt"
-
-const control_block = "task control: 12 bytes\n      12  control is deepest at 0x000000"
-
 test "if no shown stack gives the exit code, the first that does is named" with scenarios {
   tasks = "task control\ntask boot\ntask idle\ntask log"
   expect run(four_tasks, "{tasks}\nsize log 32\nsize idle 28\nsize control 16", "--only control")
@@ -723,7 +705,7 @@ test "--only leaves out another task's problem, even at the same address" with s
 }
 
 test "--only gives an unknown task its size and its problems" with scenarios {
-  source = kernel.replace("boot: jump yield", "").replace("tick: tail yield", "boot: call r; ret")
+  source = "{kernel_core}\nboot: call r; ret"
   expect run(source, "task control\ntask boot\nsize boot 64", "--only boot") == printed(1, """
     task boot: unknown, because of boot
 
