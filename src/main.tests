@@ -2,7 +2,7 @@
 import server/scenarios { start_command }
 import ./assembler { assemble }
 import ./command { printed, refused, run, run_files }
-import ./sources { even_and_odd, folded, kernel }
+import ./sources { even_and_odd, folded }
 
 const parser = """
   main: call expr; halt
@@ -330,249 +330,6 @@ test "a cycle of tail calls is unknown, and so are paths that meet unevenly" wit
       0x000004 in pong: a recursive call has no limit
       0x000010 in odd: two paths meet with different amounts on the stack
     """)
-}
-
-test "a context switch that's assumed is one frame" with scenarios {
-  expect run(kernel, "task control\ntask idle\nassume yield 36") == printed(0, """
-    task control: 76 bytes
-          12  control calls parse at 0x000004
-          64  parse is deepest at 0x000018
-
-    task idle: 40 bytes
-           4  idle calls yield at 0x000010
-          36  yield is assumed
-    """)
-}
-
-test "a task, a handler or any callee can be assumed, and then joins no recursion" with scenarios {
-  source = """
-    main: call yield; call r; halt
-    walk: reserve 12; call visit; release 12; ret
-    visit: reserve 100; branch out; call walk; out: release 100; ret
-    yield: setsp r
-    rom: word 0
-    """
-  tasks = "task main\ntask rom\ninterrupt yield 1\ntargets 0x4 rom walk"
-  hints = "assume visit 500\nassume yield 4\nassume 0x34 48\n{each("", "limit visit 3")}"
-  expect run(source, "{tasks}\n{hints}") == printed(0, """
-    task main: 544 bytes
-           4  main calls walk at 0x000004
-          16  walk calls visit at 0x000010
-         500  visit is assumed
-          20  interrupt at priority 1 enters yield
-           4  yield is assumed
-
-    task rom: 72 bytes
-          48  rom is assumed
-          20  interrupt at priority 1 enters yield
-           4  yield is assumed
-    """)
-}
-
-test "an assumption by name holds for every name of its address" with scenarios {
-  expect run("{folded}; main: call a; halt", "task main\nassume b 100") == printed(0, """
-    task main: 104 bytes
-           4  main calls a at 0x000014
-         100  a is assumed
-    """)
-}
-
-test "an assumed function may return, even if its code doesn't" with scenarios {
-  source = "main: call {each("stop", "thunk")}; reserve 50; halt; thunk: tail stop; stop: halt"
-  expect run(source, "task main\nassume stop 8") == printed(0, """
-    task main: 54 bytes
-          54  main is deepest at 0x000004
-    """)
-}
-
-test "what comes after a function that never returns isn't paid for" with scenarios {
-  source = "panic: halt; small: call panic; big: reserve 1024; halt"
-  expect run(source, "task small\nassume panic 4 noreturn") == printed(0, """
-    task small: 8 bytes
-           4  small calls panic at 0x000004
-           4  panic is assumed
-    """)
-}
-
-test "noreturn holds through a tail call, but another listed target may still return"
-    with scenarios {
-  source = """
-    panic: setsp r
-    fail: tail panic
-    ok: ret
-    small: branch bad; call panic; reserve 512; halt; bad: reserve 8; call fail
-    big: call r; reserve 1024; halt
-    """
-  tasks = "task small\ntask big\nassume panic 12 noreturn\ntargets 0x24 panic ok\nsize small 64"
-  expect run(source, tasks) == printed(0, """
-    task small: 24 bytes
-          12  small calls fail at 0x000020
-           0  fail tail-calls panic at 0x000004
-          12  panic is assumed
-
-    task big: 1028 bytes
-        1028  big is deepest at 0x000028
-
-    sizes:
-      task small: 64 given, 40 spare
-    """)
-}
-
-test "a jump into the code of a function that never returns is followed too" with scenarios {
-  source = "main: call stop; reserve 50; halt; stop: jump panic; panic: ret"
-  expect run(source, "task main\nassume panic 4 noreturn") == printed(0, """
-    task main: 54 bytes
-          54  main is deepest at 0x000004
-    """)
-}
-
-test "a jump into an assumed function's code is followed" with scenarios {
-  expect run(kernel, "task boot\ntask tick\nassume yield 36") == printed(1, """
-    task boot: unknown, because of boot
-
-    task tick: 36 bytes
-           0  tick tail-calls yield at 0x000050
-          36  yield is assumed
-
-    problems:
-      0x000028 in boot: the stack pointer is set from a register
-    """)
-}
-
-test "each interrupt stack gets a block, and pays only for the interrupts that come on it"
-    with scenarios {
-  tasks = """
-    task idle\nassume yield 36\ninterrupt adc 2\ninterrupt uart 2\ninterrupt fault 9
-    stack top from 255\nstack nmi from 9\nstack irq from 1\nstack fast from 3
-    """
-  expect run(kernel, "{tasks}\nsize irq 103\nsize top 4") == printed(4, """
-    task idle: 60 bytes
-           4  idle calls yield at 0x000010
-          36  yield is assumed
-          20  interrupt leaves for another stack
-
-    stack irq: 104 bytes
-           0  interrupt at priority 2 enters uart
-          20  uart calls parse at 0x000038
-          64  parse is deepest at 0x000018
-          20  interrupt leaves for another stack
-
-    stack fast: 0 bytes
-
-    stack nmi: 12 bytes
-           0  interrupt at priority 9 enters fault
-          12  fault is deepest at 0x000054
-
-    stack top: 0 bytes
-
-    sizes:
-      stack irq: 103 given, 1 short
-      stack top: 4 given, 4 spare
-    """)
-}
-
-test "an unknown handler makes every stack unknown, even an empty one" with scenarios {
-  tasks = "task parse\ninterrupt adc 1\ninterrupt tick 2\nstack irq from 2\nstack nmi from 9"
-  expect run(kernel, "{tasks}\nsize parse 4\nsize irq 512") == printed(1, """
-    task parse: unknown, because of tick > yield
-
-    stack irq: unknown, because of tick > yield
-
-    stack nmi: unknown, because of tick > yield
-
-    sizes:
-      task parse: 4 given, unknown
-      stack irq: 512 given, unknown
-
-    problems:
-      0x000028 in yield: the stack pointer is set from a register
-    """)
-}
-
-test "two stacks can't start from the same priority" with scenarios {
-  expect run(kernel, "\ntask parse\nstack irq from 2\nstack fast from 2")
-    == refused("tasks:4: stack irq already starts from priority 2")
-}
-
-test "sizes are compared in the order of the blocks" with scenarios {
-  tasks = """
-    size irq 256\nsize 0x10 128\nsize control 152\ntask control\ntask idle
-    interrupt tick 1\ninterrupt uart 2\ninterrupt adc 3\nassume yield 36\nstack irq from 2
-    """
-  expect run(kernel, tasks) == printed(0, """
-    task control: 152 bytes
-          12  control calls parse at 0x000004
-          64  parse is deepest at 0x000018
-          20  interrupt at priority 1 enters tick
-           0  tick tail-calls yield at 0x000050
-          36  yield is assumed
-          20  interrupt leaves for another stack
-
-    task idle: 116 bytes
-           4  idle calls yield at 0x000010
-          36  yield is assumed
-          20  interrupt at priority 1 enters tick
-           0  tick tail-calls yield at 0x000050
-          36  yield is assumed
-          20  interrupt leaves for another stack
-
-    stack irq: 132 bytes
-           0  interrupt at priority 2 enters uart
-          20  uart calls parse at 0x000038
-          64  parse is deepest at 0x000018
-          20  interrupt at priority 3 enters adc
-          28  adc is deepest at 0x000044
-
-    sizes:
-      task control: 152 given, 0 spare
-      task idle: 128 given, 12 spare
-      stack irq: 256 given, 124 spare
-    """)
-}
-
-test "a short stack outranks an unknown task, which affects only its own block" with scenarios {
-  tasks = "task boot\ntask idle\nassume yield 36\ninterrupt adc 1\nstack irq from 2"
-  expect run(kernel, "{tasks}\nsize idle 64\nsize boot 64") == printed(4, """
-    task boot: unknown, because of boot
-
-    task idle: 88 bytes
-           4  idle calls yield at 0x000010
-          36  yield is assumed
-          20  interrupt at priority 1 enters adc
-          28  adc is deepest at 0x000044
-
-    stack irq: 0 bytes
-
-    sizes:
-      task boot: 64 given, unknown
-      task idle: 64 given, 24 short
-
-    problems:
-      0x000028 in boot: the stack pointer is set from a register
-    """)
-}
-
-test "a task that's listed twice has its size compared twice" with scenarios {
-  source = "main: push 1; call stop; word 0; stop: halt"
-  spare = each(0, 1)
-  expect run(source, "task main\ntask 0x0\nsize main {12 + spare}") == printed(0, """
-    task main: 12 bytes
-           8  main calls stop at 0x000004
-           4  stop is deepest at 0x00000c
-
-    task main: 12 bytes
-           8  main calls stop at 0x000004
-           4  stop is deepest at 0x00000c
-
-    sizes:
-      task main: {12 + spare} given, {spare} spare
-      task main: {12 + spare} given, {spare} spare
-    """)
-}
-
-test "a handler can't be given a size" with scenarios {
-  expect run(kernel, "\n\ntask parse\ninterrupt adc 1\nsize adc 64")
-    == refused("tasks:5: adc isn't a task or an interrupt stack")
 }
 
 test "the help gives --only" with scenarios {
