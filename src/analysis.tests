@@ -15,14 +15,14 @@ const programs_per_seed = 10
 
 // A stack's printed bound, the most stack that the emulator uses, and whether the chain warns that
 // it may not be a real one.
-data Outcome { bound: Int, truth: Int, has_warning: Bool }
+data Comparison { bound: Int, truth: Int, has_warning: Bool }
 
 fn answers_of(firmware: Firmware) -> List<Answer> {
   read_answers(firmware, run_files(firmware.machine.memory, firmware.task_file))
 }
 
 // Returns none for a stack that's unknown. It also checks each printed chain against the image.
-fn bounds_and_truths(firmware: Firmware) -> List<Outcome?> {
+fn bounds_and_truths(firmware: Firmware) -> List<Comparison?> {
   answers = answers_of(firmware)
   List.filled_by(answers.size, i => {
     :bounded(bound, lines) = answers[i] else return none
@@ -35,8 +35,16 @@ fn bounds_and_truths(firmware: Firmware) -> List<Outcome?> {
       machine.most_on_top(0, stack)
     }
 
-    Outcome { bound, truth, has_warning: lines.any(line => line.action is :warns_of_limits) }
+    Comparison { bound, truth, has_warning: lines.any(line => line.action is :warns_of_limits) }
   })
+}
+
+// For any firmware, the emulator never goes over a bound, and meets it if there are no limits.
+fn expect_bounds_hold(firmware: Firmware) {
+  for answer in bounds_and_truths(firmware) {
+    Comparison { bound, truth, .. } = answer else continue
+    expect if firmware.machine.limits.is_empty() { bound == truth } else { bound >= truth }
+  }
 }
 
 // Whether some chain of calls from the last in `path` repeats a function without meeting a limit.
@@ -71,7 +79,7 @@ test "well-formed programs get the emulator's answer, or more with a warning" (s
     for i, answer in bounds_and_truths(firmware) {
       expect (answer is none)
         == (handlers + [tasks[i]]).any(f => has_unlimited_cycle(callees, limited, [f]))
-      Outcome { bound, truth, has_warning } = answer else continue
+      Comparison { bound, truth, has_warning } = answer else continue
       expect if has_warning { bound >= truth } else { bound == truth }
     }
   }
@@ -105,13 +113,7 @@ test "an unknown answer names a shortest series of calls to a problem" (seed: u3
 test "whatever the code, a path neither goes wrong nor goes over a bound that was given" (seed: u32)
     with scenarios {
   var rng = random.new(seed)
-  for _ in 0..programs_per_seed {
-    sample = random_code(edit rng)
-    for answer in bounds_and_truths(sample.build()) {
-      Outcome { bound, truth, .. } = answer else continue
-      expect if sample.limits.is_empty() { bound == truth } else { bound >= truth }
-    }
-  }
+  for _ in 0..programs_per_seed { expect_bounds_hold(random_code(edit rng).build()) }
 }
 
 test "recursions that each have one limit get the emulator's answer, however they stack up" (
@@ -119,7 +121,7 @@ test "recursions that each have one limit get the emulator's answer, however the
 ) with scenarios {
   var rng = random.new(seed)
   for answer in bounds_and_truths(random_recursions(edit rng).build()) {
-    Outcome { bound, truth, .. } = answer else panic("every cycle has a limit")
+    Comparison { bound, truth, .. } = answer else panic("every cycle has a limit")
     expect bound == truth
   }
 }
@@ -131,7 +133,7 @@ test "a recursion with several limits gets the emulator's answer, unless it's to
   var sample = random_small_recursion(edit rng)
   if rng.below(2) == 0 { sample.handlers.push(("f{rng.below(2)}", 1)) }
   for answer in bounds_and_truths(sample.build()) {
-    Outcome { bound, truth, has_warning } = answer else panic("every cycle has a limit")
+    Comparison { bound, truth, has_warning } = answer else panic("every cycle has a limit")
     expect if has_warning { bound >= truth } else { bound == truth }
   }
 }
@@ -213,25 +215,13 @@ test "a function has at most three frames in a printed chain, or one for each ca
 test "an image of raw bytes gets a bound that holds, or a list of problems" (seed: u32)
     with scenarios {
   var rng = random.new(seed)
-  for _ in 0..programs_per_seed {
-    firmware = random_bytes(edit rng)
-    for answer in bounds_and_truths(firmware) {
-      Outcome { bound, truth, .. } = answer else continue
-      expect if firmware.machine.limits.is_empty() { bound == truth } else { bound >= truth }
-    }
-  }
+  for _ in 0..programs_per_seed { expect_bounds_hold(random_bytes(edit rng)) }
 }
 
 test "firmware under a kernel gets the emulator's answer" (seed: u32) with scenarios {
   set_time_limit(120s)
   var rng = random.new(seed)
-  for _ in 0..3 {
-    firmware = random_kernel(edit rng)
-    for answer in bounds_and_truths(firmware) {
-      Outcome { bound, truth, .. } = answer else continue
-      expect if firmware.machine.limits.is_empty() { bound == truth } else { bound >= truth }
-    }
-  }
+  for _ in 0..3 { expect_bounds_hold(random_kernel(edit rng)) }
 }
 
 test "an interrupt stack is unknown just as a bounded task would be with no such stacks" (seed: u32)
