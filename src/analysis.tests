@@ -6,7 +6,7 @@ import ./audit { expect_real_chain }
 import ./command { refused, run_files }
 import ./printout { Answer, read_answers }
 import ./samples {
-  Firmware, Sample, random_bytes, random_code, random_functions, random_kernel,
+  Assumed, Firmware, Sample, random_bytes, random_code, random_functions, random_kernel,
   random_large_recursion, random_priorities, random_recursions, random_small_recursion,
   random_tasks,
 }
@@ -215,27 +215,26 @@ test "a function has at most three frames in a printed chain, or one for each ca
 test "an image of raw bytes gets a bound that holds, or a list of problems" (seed: u32)
     with scenarios {
   var rng = random.new(seed)
-  for _ in 0..programs_per_seed { expect_bounds_hold(random_bytes(edit rng)) }
+  for _ in 0..programs_per_seed { expect_bounds_hold(random_bytes(edit rng).build()) }
 }
 
 test "firmware under a kernel gets the emulator's answer" (seed: u32) with scenarios {
   set_time_limit(120s)
   var rng = random.new(seed)
-  for _ in 0..3 { expect_bounds_hold(random_kernel(edit rng)) }
+  for _ in 0..3 { expect_bounds_hold(random_kernel(edit rng).build()) }
 }
 
 test "an interrupt stack is unknown just as a bounded task would be with no such stacks" (seed: u32)
     with scenarios {
   var rng = random.new(seed)
-  var firmware = random_kernel(edit rng)
-  if not firmware.machine.assumed.has(firmware.tasks[0]) {
-    firmware.task_file.add("assume 0x{firmware.tasks[0].hex(1)} 4\n")
+  var sample = random_kernel(edit rng)
+  drawn = sample.build()
+  if not drawn.machine.assumed.has(drawn.tasks[0]) {
+    sample.assumed.push(Assumed { function: sample.tasks[0], bytes: 4 })
   }
 
-  var plain = copy firmware
-  plain.task_file = firmware.task_file.lines().filter(it => not it.starts_with("stack")).join("\n")
-  plain.machine.stacks.clear()
-  before = answers_of(plain)
+  firmware = sample.build()
+  before = answers_of(Sample { ..sample, stacks: [] }.build())
   for i, answer in answers_of(firmware) {
     expected = before[if i < firmware.tasks.size { i } else { 0 }]
     expect if expected is :unknown(_) { answer == expected } else { answer is :bounded(_, _) }
@@ -245,7 +244,8 @@ test "an interrupt stack is unknown just as a bounded task would be with no such
 test "sizes add just their own section, and the exit code says whether they're enough" (seed: u32)
     with scenarios {
   var rng = random.new(seed)
-  firmware = random_kernel(edit rng)
+  var sample = random_kernel(edit rng)
+  firmware = sample.build()
   before = run_files(firmware.machine.memory, firmware.task_file)
   (blocks, problems) = before.stdout.cut_text("\nproblems:\n")
   titles = blocks.split_text("\n\n").map(block => block.cut_text(": ").0)
@@ -268,9 +268,12 @@ test "sizes add just their own section, and the exit code says whether they're e
     section.add("  {titles[i]}: {given} given, {verdict}\n")
   }
 
-  var lines = sizes.map((title, given) => "size {title.words().list()[1]} {given}\n")
-  rng.shuffle(edit lines)
+  sample.sizes = sizes.map((title, given) => ("{title.words().list()[1]}", given))
+  rng.shuffle(edit sample.sizes)
+
+  // The sizes go first, before the lines that they refer to.
+  lines = sample.build().task_file.lines().sorted_by(line => not line.starts_with("size "))
   ending = if problems is some(list) { "\nproblems:\n{list}" } else { "" }
-  expect run_files(firmware.machine.memory, lines.join("") + firmware.task_file)
+  expect run_files(firmware.machine.memory, lines.join("\n"))
     == scenarios.CommandResult { exit_code, stdout: "{blocks}{section}{ending}" }
 }

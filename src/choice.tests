@@ -2,7 +2,7 @@
 import random { Rng }
 import server/scenarios { CommandResult }
 import ./command { run_files }
-import ./samples { Sample, random_functions }
+import ./samples { Assumed, Sample, random_functions, stack_name }
 
 // Keeps the parts of a report that are about stacks with these titles, or these functions.
 fn cut_down(report: Str, titles: [Text], functions: [Text]) -> Text {
@@ -67,27 +67,22 @@ fn try_choices(edit rng: Rng) {
   (functions, callees) = random_functions(edit rng, count)
   tasks = List.filled_by(1 + rng.below(5), _ => rng.below(count))
   handlers = random_few(edit rng, count)
-  var firmware = Sample {
+  var sample = Sample {
     ..functions,
     tasks: tasks.map(f => "f{f}"),
     handlers: handlers.map(f => ("f{f}", 1 + rng.below(4))),
     limits: List.filled_by(rng.below(count + 1), i => ("f{count - 1 - i}", 2)),
-  }.build()
+  }
 
   assumed = random_few(edit rng, count)
-  for f in assumed { firmware.task_file.add("assume f{f} 40\n") }
-  var stacks = Set.of(tasks.map(f => "f{f}")).keys()
-  for start in reverse 1..1 + rng.below(3) {
-    firmware.task_file.add("stack s{start} from {2 * start}\n")
-    stacks.push("s{start}")
-  }
-
+  sample.assumed = assumed.map(f => Assumed { function: "f{f}", bytes: 40 })
+  sample.stacks = List.filled_by(rng.below(3), i => 2 * (i + 1)).reversed()
+  stacks = Set.of(sample.tasks).keys() + sample.stacks.map(start => stack_name(start))
   for name in stacks {
-    if rng.below(2) == 0 {
-      firmware.task_file.add("size {name} {rng.between(4, 300)}\n")
-    }
+    if rng.below(2) == 0 { sample.sizes.push((name, rng.between(4, 300))) }
   }
 
+  firmware = sample.build()
   var followed = copy callees
   for f in assumed { followed[f].clear() }
 

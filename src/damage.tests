@@ -3,7 +3,7 @@ import random { Rng }
 import server/scenarios { CommandResult }
 import ./assembler { assemble }
 import ./command { refused, run_files }
-import ./samples { random_code, random_kernel }
+import ./samples { random_code, random_kernel, stack_name }
 
 const files_per_seed = 10
 
@@ -63,12 +63,13 @@ test "a damaged task file or image gets answers or a reason" (seed: u32) with sc
   var rng = random.new(seed)
   has_kernel = each(false, true)
   for _ in 0..files_per_seed {
-    var firmware = if has_kernel { random_kernel(edit rng) } else { random_code(edit rng).build() }
+    var sample = if has_kernel { random_kernel(edit rng) } else { random_code(edit rng) }
     if has_kernel {
-      firmware.task_file.add("size 0x{firmware.tasks[0].hex(1)} 100\n")
-      for start in firmware.machine.stacks { firmware.task_file.add("size s{start} 100\n") }
+      sample.sizes.push(("0x{sample.build().tasks[0].hex(1)}", 100))
+      for start in sample.stacks { sample.sizes.push((stack_name(start), 100)) }
     }
 
+    firmware = sample.build()
     var image = copy firmware.machine.memory, tasks = copy firmware.task_file.bytes
     match rng.below(3) {
       0 => tasks = with_odd_word(edit rng, firmware.task_file).into_bytes()

@@ -2,7 +2,7 @@
 // emulator, which shares nothing with it.
 import random
 import ./emulator
-import ./samples { Firmware, random_bytes, random_code, random_functions, random_kernel }
+import ./samples { Sample, random_bytes, random_code, random_functions, random_kernel }
 import ./setup
 
 const most_steps = 40
@@ -25,13 +25,14 @@ fn random_path(seed: u32) -> Route {
   tested claim succeeds and ends_alike(result)
 
   var rng = random.new(seed)
-  firmware: Firmware = match rng.below(4) {
+  sample = match rng.below(4) {
     0 => random_bytes(edit rng)
-    1 => random_code(edit rng).build()
+    1 => random_code(edit rng)
     2 => random_kernel(edit rng)
-    else => samples.Sample { ..random_functions(edit rng, 3).0, tasks: ["f0"] }.build()
+    else => Sample { ..random_functions(edit rng, 3).0, tasks: ["f0"] }
   }
 
+  firmware = sample.build()
   image = Image { bytes: firmware.machine.memory }
   hints = setup.parse(firmware.task_file, image).hints
   var path = Route { image, hints, entry: firmware.tasks[0], choices: [], end: none }

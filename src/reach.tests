@@ -67,7 +67,7 @@ fn destinations(machine: Machine, site: Int, target: Target) -> List<Int> {
 test "the walk follows just the code that can be reached, or less if a frame is wrong" (seed: u32) {
   var rng = random.new(seed)
   for _ in 0..programs_per_seed {
-    var firmware = random_kernel(edit rng)
+    var firmware = random_kernel(edit rng).build()
     image = Image { bytes: firmware.machine.memory }
     var given = setup.parse(firmware.task_file, image)
     for site in firmware.machine.targets.keys() {

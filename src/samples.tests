@@ -3,14 +3,24 @@ import random { Rng }
 import ./assembler { assemble }
 import ./emulator { Machine }
 
-// Tasks, handlers, sites, targets and limited functions are given by label.
+// A place in the code is given as in a task file, by its label or its address.
 pub data Sample {
   source: Text = "",
+  stray_bytes: List<u8> = [],  // after the image's last word
   tasks: List<Text> = [],
   handlers: List<(Text, Int)> = [],
   targets: List<(Text, List<Text>)> = [],
   limits: List<(Text, Int)> = [],
+  assumed: List<Assumed> = [],
+  stacks: List<Int> = [],         // the priority that each starts from
+  sizes: List<(Text, Int)> = [],  // of a task, by its place, or of a stack, by its name
 }
+
+pub data Assumed { function: Text, bytes: Int, may_return: Bool = true }
+
+pub fn stack_name(start: Int) -> Text { "s{start}" }
+
+fn hex(address: Int) -> Text { "0x{address.hex(1)}" }
 
 // The image is the machine's memory.
 pub data Firmware {
@@ -20,46 +30,64 @@ pub data Firmware {
   names: Map<Text, Int> = Map(),
 }
 
+fn Firmware.address(self, place: Str) -> Int {
+  @names.get(place) else place.strip_prefix("0x")?.parse_digits(16) else panic("no place {place}")
+}
+
 pub fn Sample.build(self) -> Firmware {
   code = assemble(@source)
-  var built = Firmware { machine: Machine { memory: code.image.bytes } }
+  var built = Firmware { machine: Machine { memory: code.image.bytes + @stray_bytes } }
   for label, address in code.labels {
-    built.task_file.add("function {label} 0x{address.hex(1)}\n")
+    built.task_file.add("function {label} {hex(address)}\n")
     built.names[label] = address
   }
 
-  for label in @tasks {
-    built.task_file.add("task {label}\n")
-    built.tasks.push(code.address(label))
+  for task in @tasks {
+    built.task_file.add("task {task}\n")
+    built.tasks.push(built.address(task))
   }
 
-  for (label, priority) in @handlers {
-    built.task_file.add("interrupt {label} {priority}\n")
-    built.machine.handlers.push((code.address(label), priority))
+  for (handler, priority) in @handlers {
+    built.task_file.add("interrupt {handler} {priority}\n")
+    built.machine.handlers.push((built.address(handler), priority))
   }
 
-  for (site, labels) in @targets {
-    built.task_file.add("targets {site} {labels.join(" ")}\n")
-    built.machine.targets[code.address(site)] = labels.map(label => Int(code.address(label)))
+  for (site, targets) in @targets {
+    built.task_file.add("targets {site} {targets.join(" ")}\n")
+    built.machine.targets[built.address(site)] = targets.map(target => built.address(target))
   }
 
-  for (label, limit) in @limits {
-    built.task_file.add("limit {label} {limit}\n")
-    built.machine.limits[code.address(label)] = limit
+  for (function, limit) in @limits {
+    built.task_file.add("limit {function} {limit}\n")
+    built.machine.limits[built.address(function)] = limit
   }
+
+  for Assumed { function, bytes, may_return } in @assumed {
+    built.task_file.add("assume {function} {bytes}{if may_return { "" } else { " noreturn" }}\n")
+    built.machine.assumed[built.address(function)] = bytes
+    if not may_return { _ = built.machine.never_return.add(built.address(function)) }
+  }
+
+  for start in @stacks {
+    built.task_file.add("stack {stack_name(start)} from {start}\n")
+    built.machine.stacks.push(start)
+  }
+
+  for (what, bytes) in @sizes { built.task_file.add("size {what} {bytes}\n") }
 
   built
 }
 
-// Firmware of any kind that the emulator can run, with more handlers and the lines for a kernel.
-pub fn random_kernel(edit rng: Rng) -> Firmware {
-  var firmware = match rng.below(4) {
+// A program of any kind that the emulator can run, with more handlers and the lines for a kernel.
+pub fn random_kernel(edit rng: Rng) -> Sample {
+  var sample = match rng.below(4) {
     0 => random_bytes(edit rng)
-    1 => random_code(edit rng).build()
-    2 => random_recursions(edit rng).build()
-    else => Sample { ..random_functions(edit rng, 4).0, tasks: ["f0", "f1"] }.build()
+    1 => random_code(edit rng)
+    2 => random_recursions(edit rng)
+    else => Sample { ..random_functions(edit rng, 4).0, tasks: ["f0", "f1"] }
   }
 
+  firmware = sample.build()
   entries = firmware.tasks + firmware.names.filter_map((name, address) => {
     if name.starts_with("site") or name.starts_with("skip") { none } else { address }
   })
@@ -67,26 +95,16 @@ pub fn random_kernel(edit rng: Rng) -> Firmware {
   for entry in Set.of(entries) {
     if rng.below(3) > 0 { continue }
     bytes = [4, 0xffff_ffff, rng.between(5, 40), rng.between(5, 200)][rng.below(4)]
-    may_return = rng.below(3) > 0
-    ending = if may_return { "" } else { " noreturn" }
-    firmware.task_file.add("assume 0x{entry.hex(1)} {bytes}{ending}\n")
-    firmware.machine.assumed[entry] = bytes
-    if not may_return { _ = firmware.machine.never_return.add(entry) }
+    sample.assumed.push(Assumed { function: hex(entry), bytes, may_return: rng.below(3) > 0 })
   }
 
   priorities = random_priorities(edit rng) + random_priorities(edit rng)
   for _ in 0..rng.below(5) {
-    (handler, priority) = (entries[rng.below(entries.size)], priorities[rng.below(6)])
-    firmware.task_file.add("interrupt 0x{handler.hex(1)} {priority}\n")
-    firmware.machine.handlers.push((handler, priority))
+    sample.handlers.push((hex(entries[rng.below(entries.size)]), priorities[rng.below(6)]))
   }
 
-  for start in Set.of(List.filled_by(rng.below(4), _ => priorities[rng.below(6)])) {
-    firmware.task_file.add("stack s{start} from {start}\n")
-    firmware.machine.stacks.push(start)
-  }
-
-  firmware
+  sample.stacks = Set.of(List.filled_by(rng.below(4), _ => priorities[rng.below(6)])).keys()
+  sample
 }
 
 // Up to three of `count` places, in any order. One may be there twice.
@@ -243,35 +261,23 @@ pub fn random_code(edit rng: Rng) -> Sample {
 }
 
 // An image of raw bytes, which may end in the middle of a word. Its task file fits it.
-pub fn random_bytes(edit rng: Rng) -> Firmware {
+pub fn random_bytes(edit rng: Rng) -> Sample {
   count = 1 + rng.below(12)
-  var machine = Machine { memory: [] }, text = ""
-  for _ in 0..count { machine.memory.put_be32(random_word(edit rng, count)) }
-  machine.memory.extend(rng.bytes(rng.below(4)))
-
-  tasks = random_tasks(edit rng, count).map(i => 4 * i)
-  for task in tasks { text.add("task 0x{task.hex(1)}\n") }
-  for i in 0..count {
-    (here, other) = (4 * i, 4 * rng.below(count))
-    word = machine.memory.load_be32(here)
-    if word >> 4 is 0x400_0000 | 0x420_0000 | 0x430_0000 {
-      text.add("targets 0x{here.hex(1)} 0x{other.hex(1)}\n")
-      machine.targets[here] = [other]
-    }
-
-    if machine.limits.size < 2 and rng.below(6) == 0 {
-      text.add("limit 0x{here.hex(1)} 2\n")
-      machine.limits[here] = 2
-    }
-
-    if rng.below(16) == 0 {
-      priority = rng.between(1, 255)
-      text.add("interrupt 0x{here.hex(1)} {priority}\n")
-      machine.handlers.push((here, priority))
-    }
+  words = List.filled_by(count, _ => random_word(edit rng, count))
+  var sample = Sample {
+    source: words.map(word => "word {word}\n").join(""),
+    stray_bytes: rng.bytes(rng.below(4)),
+    tasks: random_tasks(edit rng, count).map(i => hex(4 * i)),
   }
 
-  Firmware { machine, task_file: text, tasks }
+  for i, word in words {
+    (here, other) = (hex(4 * i), hex(4 * rng.below(count)))
+    if word >> 4 is 0x400_0000 | 0x420_0000 | 0x430_0000 { sample.targets.push((here, [other])) }
+    if sample.limits.size < 2 and rng.below(6) == 0 { sample.limits.push((here, 2)) }
+    if rng.below(16) == 0 { sample.handlers.push((here, rng.between(1, 255))) }
+  }
+
+  sample
 }
 
 // Most words are instructions or nearly so, or hardly any image would get past its first.
