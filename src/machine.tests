@@ -3,7 +3,7 @@
 import random
 import ./emulator
 import ./samples { Sample, random_bytes, random_code, random_functions, random_kernel }
-import ./setup
+import ./task_file
 
 const most_steps = 40
 
@@ -34,7 +34,7 @@ fn random_path(seed: u32) -> Route {
 
   firmware = sample.build()
   image = Image { bytes: firmware.machine.memory }
-  hints = setup.parse(firmware.task_file, image).hints
+  hints = task_file.parse(firmware.task_file, image).hints
   var path = Route { image, hints, entry: firmware.tasks[0], choices: [], end: none }
   var state = emulator.start(path.entry)
   for _ in 0..rng.below(most_steps) {

@@ -7,7 +7,8 @@ import ./isa { Image }
 import ./machine
 import ./outcome { Outcome }
 import ./report { Report }
-import ./setup { Error, Setup, Stack, max_file_size, parse, shortened }
+import ./setup { Setup, Stack }
+import ./task_file
 import ./walk
 
 // Bounds each task's stack and each interrupt stack, from a Wren's IMAGE and a file of TASKS.
@@ -33,7 +34,7 @@ fn main() -> u8 {
   setup = read_setup(options.tasks, image) catch e {
     return match e {
       io.Error(reason) => complain(2, "{reason}")
-      Error(mistake) => {
+      task_file.Error(mistake) => {
         line = if mistake.line_number is some(number) { ":{number}" } else { "" }
         complain(2, "{options.tasks.text()}{line}: {mistake.message}")
       }
@@ -41,7 +42,7 @@ fn main() -> u8 {
   }
 
   shown = Choice(setup, options.only.map(it => it.text())) catch e {
-    return complain(2, "{shortened(e.word)} isn't a task or an interrupt stack")
+    return complain(2, "{task_file.shortened(e.word)} isn't a task or an interrupt stack")
   }
 
   check_stacks(image, setup, shown) catch e {
@@ -57,7 +58,7 @@ fn read_image(file: cli.File) -> Image {
 }
 
 fn read_setup(file: cli.File, image: Image) -> Setup {
-  parse(io.read(file.path(), max_bytes: max_file_size), image)
+  task_file.parse(io.read(file.path(), max_bytes: task_file.max_file_size), image)
 }
 
 spec fn is_enough(image: Image, setup: Setup, stack: Stack, bytes: Int) -> Bool {

@@ -5,7 +5,7 @@ import random
 import ./emulator { Machine }
 import ./isa { Image, Target }
 import ./samples { random_kernel }
-import ./setup
+import ./task_file
 import ./walk
 
 const programs_per_seed = 50
@@ -69,7 +69,7 @@ test "the walk follows just the code that can be reached, or less if a frame is 
   for _ in 0..programs_per_seed {
     var firmware = random_kernel(edit rng).build()
     image = Image { bytes: firmware.machine.memory }
-    var given = setup.parse(firmware.task_file, image)
+    var given = task_file.parse(firmware.task_file, image)
     for site in firmware.machine.targets.keys() {
       if rng.below(2) == 0 { continue }
       _ = firmware.machine.targets.swap_remove(site)

@@ -1,7 +1,7 @@
 import random
 import ./assembler { assemble }
 import ./samples { random_code }
-import ./setup
+import ./task_file
 
 // The first function starts at address 0.
 fn functions_of(source: Str) -> List<Function> {
@@ -117,7 +117,7 @@ test "any code is refused just when there's more of it than is allowed" (seed: u
   var rng = random.new(seed)
   firmware = random_code(edit rng).build()
   image = Image { bytes: firmware.machine.memory }
-  given = setup.parse(firmware.task_file, image)
+  given = task_file.parse(firmware.task_file, image)
   found = find_functions(image, given.tasks, given.hints)
 
   var amount = 0

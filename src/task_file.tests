@@ -1,4 +1,5 @@
 import ./assembler { assemble }
+import ./setup { Stack }
 
 fn setup_of(text: Str) -> Setup {
   parse(text, assemble("work; call r; jump r; tail r; ret").image)

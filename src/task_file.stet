@@ -1,0 +1,248 @@
+// Reads the task file, in which the engineer says what the image can't. README.md has its format.
+import ./isa { Address, Image, Priority, max_priority, return_address_size }
+import ./program { Assumption, StatedBytes, max_limit, max_stated_bytes }
+import ./setup { Interrupt, Setup, hex_number }
+
+pub const max_file_size = 256 << 20
+const max_quoted_chars = 80
+
+// A mistake in the whole file has no line.
+pub data Error { line_number: Int?, message: Text }
+
+// A mistake in the line that's being read. Its message may quote words of any length, set off by
+// spaces, and `each_line` shortens them.
+data Mistake { message: Text }
+
+type Reader {
+  image: read Image,
+  has_sizes: Bool = false,
+  with_several_names: Set<Address> = Set(),
+  setup: Setup = Setup {},
+}
+
+pub fn parse(bytes: [u8], image: Image) -> Setup {
+  claim never panics
+  claim terminates
+
+  text = bytes.utf8()
+    else fail Error { line_number: first_line_not_utf8(bytes), message: "it isn't UTF-8 text" }
+  var reader = Reader { image }
+
+  // Names are read first and sizes last, so that the order of the lines doesn't matter.
+  each_line(text, words => if words[0] == "function" { reader.read_name(words) })
+  each_line(text, words => if words[0] != "function" { reader.read_fact(words) })
+  if reader.has_sizes {
+    tasks = Set.of(reader.setup.tasks)
+    each_line(text, words => if words[0] == "size" { reader.read_size(words, tasks) })
+  }
+
+  if reader.setup.tasks.is_empty() { fail Error { line_number: none, message: "there's no task" } }
+
+  take reader.setup
+}
+
+fn first_line_not_utf8(bytes: [u8]) -> Int? {
+  for index, line in bytes.split('\n') {
+    if line.utf8() is none { return index + 1 }
+  }
+
+  none
+}
+
+// Calls `read` with the words of each line that has any, apart from its comment.
+fn each_line(text: Str, read: fn([Str]) fails Mistake) {
+  // A list of the lines could take sixteen times the memory of the file.
+  for index, line in text.trim_prefix("\u{feff}").split('\n') {
+    // An editor may show what follows as a line of its own, and losing a handler would be unsafe.
+    for char in line.trim().chars {
+      name = line_break_name(char) else continue
+      fail Error {
+        line_number: index + 1,
+        message: "a line has to end with LF, and not just {name}",
+      }
+    }
+
+    words = line.cut('#').0.words().list()
+    if words.is_empty() { continue }
+    read(words) catch mistake {
+      message = mistake.message.words().map(word => shortened(word)).join(" ")
+      fail Error { line_number: index + 1, message }
+    }
+  }
+}
+
+// A word as a refusal quotes it. In a file that isn't a task file, one can be the whole file.
+pub fn shortened(word: Str) -> Text {
+  var start = "", count = 0
+  for char in word.chars {
+    if count == max_quoted_chars { return "{start}..." }
+    start.push_char(char)
+    count += 1
+  }
+
+  start
+}
+
+// Unicode requires a new line after each of these, as it does after LF.
+table line_break_name(char: Char) -> Str? {
+  '\r'       => "CR"
+  '\u{b}'    => "a vertical tab"
+  '\u{c}'    => "a form feed"
+  '\u{85}'   => "U+0085"
+  '\u{2028}' => "U+2028"
+  '\u{2029}' => "U+2029"
+  else       => none
+}
+
+fn Reader.read_name(edit self, words: [Str]) {
+  [_, name, where_it_is] = words else fail Mistake { message: "expected `function NAME ADDRESS`" }
+  @check_new_name(name)
+  address = @address(where_it_is)
+  @setup.addresses[name] = address
+
+  // A linker can give one function several names. The first is the one that's printed.
+  first = @setup.names.get_or_insert(address, name)
+  if first != name { _ = @with_several_names.add(address) }
+}
+
+// Functions and stacks share one set of names.
+fn Reader.check_new_name(self, name: Str) {
+  if name[0].is_digit() or not name.bytes.all(byte => byte is '!'..='~') {
+    fail Mistake { message: "a name has to be printable ASCII, and not start with a digit" }
+  }
+
+  if @setup.addresses.has(name) or @setup.stack_starts.has(name) {
+    fail Mistake { message: "{name} is already defined" }
+  }
+}
+
+fn Reader.read_fact(edit self, words: [Str]) {
+  match words[0] {
+    "task" => @read_task(words)
+    "interrupt" => @read_interrupt(words)
+    "targets" => @read_targets(words)
+    "limit" => @read_limit(words)
+    "assume" => @read_assumption(words)
+    "stack" => @read_stack(words)
+    "size" => @has_sizes = true
+    else => fail Mistake { message: "{words[0]} isn't a kind of line" }
+  }
+}
+
+fn Reader.read_task(edit self, words: [Str]) {
+  [_, function] = words else fail Mistake { message: "expected `task FUNCTION`" }
+  @setup.tasks.push(@location(function))
+}
+
+fn Reader.read_interrupt(edit self, words: [Str]) {
+  [_, function, level] = words
+    else fail Mistake { message: "expected `interrupt FUNCTION PRIORITY`" }
+  priority = stated_priority(level)
+  @setup.interrupts.push(Interrupt { handler: @location(function), priority })
+}
+
+// Several lines for one instruction add up, since leaving out a target would be unsafe.
+fn Reader.read_targets(edit self, words: [Str]) {
+  if words.size < 3 {
+    fail Mistake { message: "expected `targets ADDRESS TARGET...`" }
+  }
+
+  site = @location(words[1])
+
+  // This catches most lists that were written for an older build of the image.
+  if not (@image.fetch(site)?.is_indirect() else false) {
+    fail Mistake { message: "there's no indirect call or jump at {words[1]}" }
+  }
+
+  targets = words[2..].map(word => @location(word))
+  @setup.hints.targets.get_or_insert(site, []).append(targets)
+}
+
+fn Reader.read_limit(edit self, words: [Str]) {
+  [_, function, count] = words else fail Mistake { message: "expected `limit FUNCTION COUNT`" }
+  limit = count_up_to(max_limit, count)
+    else fail Mistake { message: "a limit has to be from 1 to {max_limit}" }
+  entry = @location(function)
+
+  // The names may be of different functions that a linker folded, and the limit true of just one.
+  if @with_several_names.has(entry) and @setup.addresses.has(function) {
+    fail Mistake { message: "give this limit by address" }
+  }
+
+  if @setup.hints.limits.has(entry) { fail Mistake { message: "{function} already has a limit" } }
+  @setup.hints.limits[entry] = limit
+}
+
+fn Reader.read_assumption(edit self, words: [Str]) {
+  [_, function, amount, ..] = words
+    else fail Mistake { message: "expected `assume FUNCTION BYTES`" }
+  may_return = match words[3..] {
+    [] => true
+    ["noreturn"] => false
+    else => fail Mistake {
+      message: "expected `assume FUNCTION BYTES`, and then nothing but `noreturn`",
+    }
+  }
+
+  bytes = stated_bytes(amount)
+  entry = @location(function)
+  if @setup.hints.assumed.has(entry) { fail Mistake { message: "{function} is already assumed" } }
+  @setup.hints.assumed[entry] = Assumption { bytes, may_return }
+}
+
+fn Reader.read_stack(edit self, words: [Str]) {
+  [_, name, "from", level] = words
+    else fail Mistake { message: "expected `stack NAME from PRIORITY`" }
+  @check_new_name(name)
+  start = stated_priority(level)
+  if @setup.interrupt_stacks.get(start) is some(other) {
+    fail Mistake { message: "stack {other} already starts from priority {start}" }
+  }
+
+  @setup.stack_starts[name] = start
+  @setup.interrupt_stacks[start] = name
+}
+
+fn Reader.read_size(edit self, words: [Str], tasks: Set<Address>) {
+  [_, what, amount] = words else fail Mistake { message: "expected `size WHAT BYTES`" }
+  bytes = stated_bytes(amount)
+  if what[0].is_digit() { _ = @address(what) }  // A bad address has its own message.
+  stack = @setup.find_stack(what, tasks)
+    else fail Mistake { message: "{what} isn't a task or an interrupt stack" }
+  if @setup.sizes.has(stack) { fail Mistake { message: "{what} already has a size" } }
+  @setup.sizes[stack] = bytes
+}
+
+// A place in the code is given by a name or an address.
+fn Reader.location(self, word: Str) -> Address {
+  if word[0].is_digit() { return @address(word) }
+  @setup.addresses.get(word) else fail Mistake { message: "no function is named {word}" }
+}
+
+fn Reader.address(self, word: Str) -> Address {
+  number = hex_number(word) else fail Mistake { message: "{word} isn't an address, such as 0x1a0" }
+  if not @image.has_word(number) {
+    fail Mistake { message: "{word} is unaligned or outside the image" }
+  }
+
+  number
+}
+
+fn stated_priority(word: Str) -> Priority {
+  count_up_to(max_priority, word)
+    else fail Mistake { message: "a priority has to be from 1 to {max_priority}" }
+}
+
+fn stated_bytes(word: Str) -> StatedBytes {
+  if word.parse_digits(10) is some(number) and StatedBytes.of(number) is some(bytes) {
+    return bytes
+  }
+
+  fail Mistake {
+    message: "a number of bytes has to be from {return_address_size} to {max_stated_bytes}",
+  }
+}
+
+fn count_up_to(most: Int, word: Str) -> Int? {
+  if word.parse_digits(10) is some(number) and 1 <= number <= most { number } else { none }
+}
