@@ -11,8 +11,7 @@ pub data NotAStack { word: Text }
 pub fn Choice.new(setup: Setup, words: [Text]) -> Choice {
   if words.is_empty() { return :everything }
 
-  tasks = Set.of(setup.tasks)
-  :only(Set.of(words.map(word => setup.find_stack(word, tasks) else fail NotAStack { word })))
+  :only(Set.of(words.map(word => setup.find_stack(word) else fail NotAStack { word })))
 }
 
 pub fn Choice.has(self, stack: Stack) -> Bool {

@@ -1,10 +1,12 @@
 // What the engineer says that the image can't. task_file.stet reads it.
+import bitset { BitSet }
 import ./isa { Address, Priority, address_text }
 import ./program { Hints, StatedBytes }
 
 pub data Setup {
   names: Map<Address, Text> = Map(),
   tasks: List<Address> = [],
+  task_set: BitSet = BitSet(),  // the same addresses, which `add_task` keeps in step
   interrupts: List<Interrupt> = [],
   hints: Hints = Hints {},
 
@@ -21,6 +23,11 @@ pub data Interrupt { handler: Address, priority: Priority }
 
 pub type Stack = of_task(Address) | from_priority(Priority)
 
+pub fn Setup.add_task(edit self, entry: Address) {
+  @tasks.push(entry)
+  @task_set.add(entry)
+}
+
 // A function's name, or its address if it has none.
 pub fn Setup.name(self, entry: Address) -> Text {
   if @names.get(entry) is some(name) { name } else { address_text(entry) }
@@ -35,12 +42,15 @@ pub fn Setup.stacks(self) -> List<Stack> {
     + @interrupt_stacks.keys().sorted().map(start => Stack.from_priority(start))
 }
 
-// Finds a task by any of its names or its address, or an interrupt stack by its name. `tasks` is
-// the set of this setup's tasks, which the caller makes once for all its words.
-pub fn Setup.find_stack(self, word: Str, tasks: Set<Address>) -> Stack? {
+// Finds a task by any of its names or its address, or an interrupt stack by its name.
+pub fn Setup.find_stack(self, word: Str) -> Stack? {
+  if hex_number(word) is some(number) { return @task_at(try Address.of(number)) }
   if @stack_starts.get(word) is some(start) { return :from_priority(start) }
-  entry = @addresses.get(word) else try Address.of(try hex_number(word))
-  if tasks.has(entry) { :of_task(entry) } else { none }
+  @task_at(try @addresses.get(word))
+}
+
+pub fn Setup.task_at(self, entry: Address) -> Stack? {
+  if @task_set.has(entry) { :of_task(entry) } else { none }
 }
 
 pub fn Setup.title(self, stack: Stack) -> Text {

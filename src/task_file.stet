@@ -32,8 +32,7 @@ pub fn parse(bytes: [u8], image: Image) -> Setup {
   each_line(text, words => if words[0] == "function" { reader.read_name(words) })
   each_line(text, words => if words[0] != "function" { reader.read_fact(words) })
   if reader.has_sizes {
-    tasks = Set.of(reader.setup.tasks)
-    each_line(text, words => if words[0] == "size" { reader.read_size(words, tasks) })
+    each_line(text, words => if words[0] == "size" { reader.read_size(words) })
   }
 
   if reader.setup.tasks.is_empty() { fail Error { line_number: none, message: "there's no task" } }
@@ -131,7 +130,7 @@ fn Reader.read_fact(edit self, words: [Str]) {
 
 fn Reader.read_task(edit self, words: [Str]) {
   [_, function] = words else fail Mistake { message: "expected `task FUNCTION`" }
-  @setup.tasks.push(@location(function))
+  @setup.add_task(@location(function))
 }
 
 fn Reader.read_interrupt(edit self, words: [Str]) {
@@ -203,12 +202,11 @@ fn Reader.read_stack(edit self, words: [Str]) {
   @setup.interrupt_stacks[start] = name
 }
 
-fn Reader.read_size(edit self, words: [Str], tasks: Set<Address>) {
+fn Reader.read_size(edit self, words: [Str]) {
   [_, what, amount] = words else fail Mistake { message: "expected `size WHAT BYTES`" }
   bytes = stated_bytes(amount)
-  if what[0].is_digit() { _ = @address(what) }  // A bad address has its own message.
-  stack = @setup.find_stack(what, tasks)
-    else fail Mistake { message: "{what} isn't a task or an interrupt stack" }
+  found = if what[0].is_digit() { @setup.task_at(@address(what)) } else { @setup.find_stack(what) }
+  stack = found else fail Mistake { message: "{what} isn't a task or an interrupt stack" }
   if @setup.sizes.has(stack) { fail Mistake { message: "{what} already has a size" } }
   @setup.sizes[stack] = bytes
 }

@@ -24,11 +24,10 @@ test "a function with two names is printed by the first" {
 
 test "a stack is found by any name or address, and by no other word" {
   setup = setup_of("function a 0xc\nfunction b 0xc\nfunction f 0x4\ntask a\nstack irq from 4")
-  tasks = Set.of(setup.tasks)
-  expect setup.find_stack(each("a", "b", "0xc", "0x00000C"), tasks) == Stack.of_task(12)
-  expect setup.find_stack("irq", tasks) == Stack.from_priority(4)
+  expect setup.find_stack(each("a", "b", "0xc", "0x00000C")) == Stack.of_task(12)
+  expect setup.find_stack("irq") == Stack.from_priority(4)
   for word in ["f", "0x4", "4", "12", "A", "", "0x", "0xd", "0x100000c", "0x1000000000000000c"] {
-    expect setup.find_stack(word, tasks) is none
+    expect setup.find_stack(word) is none
   }
 }
 
