@@ -9,8 +9,7 @@ const max_quoted_chars = 80
 // A mistake in the whole file has no line.
 pub data Error { line_number: Int?, message: Text }
 
-// A mistake in the line that's being read. Its message may quote words of any length, set off by
-// spaces, and `each_line` shortens them.
+// A mistake in the line that's being read. Any word that it quotes has to be `shortened`.
 data Mistake { message: Text }
 
 type Reader {
@@ -64,8 +63,7 @@ fn each_line(text: Str, read: fn([Str]) fails Mistake) {
     words = line.cut('#').0.words().list()
     if words.is_empty() { continue }
     read(words) catch mistake {
-      message = mistake.message.words().map(word => shortened(word)).join(" ")
-      fail Error { line_number: index + 1, message }
+      fail Error { line_number: index + 1, message: mistake.message }
     }
   }
 }
@@ -111,7 +109,7 @@ fn Reader.check_new_name(self, name: Str) {
   }
 
   if @setup.addresses.has(name) or @setup.stack_starts.has(name) {
-    fail Mistake { message: "{name} is already defined" }
+    fail Mistake { message: "{shortened(name)} is already defined" }
   }
 }
 
@@ -124,7 +122,7 @@ fn Reader.read_fact(edit self, words: [Str]) {
     "assume" => @read_assumption(words)
     "stack" => @read_stack(words)
     "size" => @has_sizes = true
-    else => fail Mistake { message: "{words[0]} isn't a kind of line" }
+    else => fail Mistake { message: "{shortened(words[0])} isn't a kind of line" }
   }
 }
 
@@ -150,7 +148,7 @@ fn Reader.read_targets(edit self, words: [Str]) {
 
   // This catches most lists that were written for an older build of the image.
   if not (@image.fetch(site)?.is_indirect() else false) {
-    fail Mistake { message: "there's no indirect call or jump at {words[1]}" }
+    fail Mistake { message: "there's no indirect call or jump at {shortened(words[1])}" }
   }
 
   targets = words[2..].map(word => @location(word))
@@ -168,7 +166,10 @@ fn Reader.read_limit(edit self, words: [Str]) {
     fail Mistake { message: "give this limit by address" }
   }
 
-  if @setup.hints.limits.has(entry) { fail Mistake { message: "{function} already has a limit" } }
+  if @setup.hints.limits.has(entry) {
+    fail Mistake { message: "{shortened(function)} already has a limit" }
+  }
+
   @setup.hints.limits[entry] = limit
 }
 
@@ -185,7 +186,10 @@ fn Reader.read_assumption(edit self, words: [Str]) {
 
   bytes = stated_bytes(amount)
   entry = @location(function)
-  if @setup.hints.assumed.has(entry) { fail Mistake { message: "{function} is already assumed" } }
+  if @setup.hints.assumed.has(entry) {
+    fail Mistake { message: "{shortened(function)} is already assumed" }
+  }
+
   @setup.hints.assumed[entry] = Assumption { bytes, may_return }
 }
 
@@ -195,7 +199,7 @@ fn Reader.read_stack(edit self, words: [Str]) {
   @check_new_name(name)
   start = stated_priority(level)
   if @setup.interrupt_stacks.get(start) is some(other) {
-    fail Mistake { message: "stack {other} already starts from priority {start}" }
+    fail Mistake { message: "stack {shortened(other)} already starts from priority {start}" }
   }
 
   @setup.stack_starts[name] = start
@@ -206,21 +210,26 @@ fn Reader.read_size(edit self, words: [Str]) {
   [_, what, amount] = words else fail Mistake { message: "expected `size WHAT BYTES`" }
   bytes = stated_bytes(amount)
   found = if what[0].is_digit() { @setup.task_at(@address(what)) } else { @setup.find_stack(what) }
-  stack = found else fail Mistake { message: "{what} isn't a task or an interrupt stack" }
-  if @setup.sizes.has(stack) { fail Mistake { message: "{what} already has a size" } }
+  stack = found
+    else fail Mistake { message: "{shortened(what)} isn't a task or an interrupt stack" }
+  if @setup.sizes.has(stack) {
+    fail Mistake { message: "{shortened(what)} already has a size" }
+  }
+
   @setup.sizes[stack] = bytes
 }
 
 // A place in the code is given by a name or an address.
 fn Reader.location(self, word: Str) -> Address {
   if word[0].is_digit() { return @address(word) }
-  @setup.addresses.get(word) else fail Mistake { message: "no function is named {word}" }
+  @setup.addresses.get(word) else fail Mistake { message: "no function is named {shortened(word)}" }
 }
 
 fn Reader.address(self, word: Str) -> Address {
-  number = hex_number(word) else fail Mistake { message: "{word} isn't an address, such as 0x1a0" }
+  number = hex_number(word)
+    else fail Mistake { message: "{shortened(word)} isn't an address, such as 0x1a0" }
   if not @image.has_word(number) {
-    fail Mistake { message: "{word} is unaligned or outside the image" }
+    fail Mistake { message: "{shortened(word)} is unaligned or outside the image" }
   }
 
   number
