@@ -157,8 +157,7 @@ fn Reader.read_targets(edit self, words: [Str]) {
 
 fn Reader.read_limit(edit self, words: [Str]) {
   [_, function, count] = words else fail Mistake { message: "expected `limit FUNCTION COUNT`" }
-  limit = count_up_to(max_limit, count)
-    else fail Mistake { message: "a limit has to be from 1 to {max_limit}" }
+  limit = number_between(1, max_limit, count, "a limit")
   entry = @location(function)
 
   // The names may be of different functions that a linker folded, and the limit true of just one.
@@ -235,21 +234,14 @@ fn Reader.address(self, word: Str) -> Address {
   number
 }
 
-fn stated_priority(word: Str) -> Priority {
-  count_up_to(max_priority, word)
-    else fail Mistake { message: "a priority has to be from 1 to {max_priority}" }
-}
+fn stated_priority(word: Str) -> Priority { number_between(1, max_priority, word, "a priority") }
 
 fn stated_bytes(word: Str) -> StatedBytes {
-  if word.parse_digits(10) is some(number) and StatedBytes.of(number) is some(bytes) {
-    return bytes
-  }
-
-  fail Mistake {
-    message: "a number of bytes has to be from {return_address_size} to {max_stated_bytes}",
-  }
+  number_between(return_address_size, max_stated_bytes, word, "a number of bytes")
 }
 
-fn count_up_to(most: Int, word: Str) -> Int? {
-  if word.parse_digits(10) is some(number) and 1 <= number <= most { number } else { none }
+// `meaning` is what the message calls a number that's wrong.
+fn number_between(least: Int, most: Int, word: Str, meaning: Str) -> Int {
+  if word.parse_digits(10) is some(number) and least <= number <= most { return number }
+  fail Mistake { message: "{meaning} has to be from {least} to {most}" }
 }
