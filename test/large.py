@@ -1,14 +1,9 @@
 #!/usr/bin/env python3
 """Runs the built program, $PROGRAM, on the largest images, in shapes that strain each step."""
-from images import BRANCH, CALL, HALT, JUMP, RELEASE, RESERVE, RET, WORDS, WORK, expect_bound, op, run
+from images import (BRANCH, CALL, HALT, JUMP, RELEASE, RESERVE, RET, WORDS, WORK, expect_bound, largest_searches,
+                    nested_calls, op, run)
 
 MAX_LIMIT = 2**32 - 1
-
-
-def nested_calls(count):
-    """Functions of two words, of which each calls the next."""
-    return [word for i in range(count) for word in (op(CALL, 8 * (i + 1)), op(RET))]
-
 
 huge_frame = [op(RESERVE, 0xFFFF)] * (WORDS - 1) + [op(HALT)]
 expect_bound("one function", huge_frame, "task 0x0", 4 + 0xFFFF * (WORDS - 1))
@@ -29,20 +24,16 @@ expect_bound("huge bound", heavy_recursion, f"task 0x0\nlimit 0x0 {MAX_LIMIT}", 
 # Many functions with limits share one long round, which has to be printed once and not for each.
 count = 100_000
 pick = 16 * count
-words = [op(CALL, 8 * count), op(RET)] * count + nested_calls(2 * count)[2 * count:]
+words = [op(CALL, 8 * count), op(RET)] * count + nested_calls(count, 8 * count)
 words += [op(BRANCH, pick + 4 * (count + 1))] + [op(CALL, 8 * i) for i in range(count)] + [op(RET)]
 limits = "".join(f"limit {8 * i:#x} {MAX_LIMIT}\n" for i in range(count))
 expect_bound("shared round", words, "task 0x0\n" + limits, 4 * (count + 2) * count * MAX_LIMIT, warnings=1)
 
-# Each of these pairs has a size of 1,000,000, and calls the next. Only twenty can be searched.
+# One chain goes through as many recursions as can be searched, and then through one more.
 for count, warnings in (20, 0), (21, 1):
-    words, limits = [], ""
-    for pair in range(0, 24 * count, 24):
-        words += [op(BRANCH, pair + 8), op(CALL, pair + 12), op(RET)]
-        words += [op(CALL, pair), op(CALL, pair + 24), op(RET)]
-        limits += f"limit {pair:#x} 499\nlimit {pair + 12:#x} 999\n"
+    words, _, limits = largest_searches(count, is_nested=True)
     bound = 4 * (998 * count + 500 * warnings + 1)
-    expect_bound(f"{count} searches", words + [op(RET)], "task 0x0\n" + limits, bound, warnings)
+    expect_bound(f"{count} searches", words, "task 0x0\n" + limits, bound, warnings)
 
 # The most functions that a search can have.
 count = 250_000

@@ -1,6 +1,6 @@
 #!/usr/bin/env python3
 """Runs the built program, $PROGRAM, with --only, where what's left out is large."""
-from images import BRANCH, CALL, HALT, RET, WORDS, op, run
+from images import CALL, HALT, RET, WORDS, largest_searches, nested_calls, op, run
 
 # Many tasks share a chain that fills the image. Listing its frames for each would take far longer
 # than `run` allows, but the last one's size still decides the exit code.
@@ -8,7 +8,7 @@ count = 100_000
 entries = range(8, 8 * (count + 1), 8)
 depth = WORDS // 2 - count - 2
 words = [op(HALT)] * 2 + [op(CALL, entries.stop), op(RET)] * count
-words += [word for i in range(depth) for word in (op(CALL, entries.stop + 8 * (i + 1)), op(RET))]
+words += nested_calls(depth, entries.stop)
 tasks = "task 0x0\n" + "".join(f"task {entry:#x}\n" for entry in entries)
 block = b"task 0x000000: 4 bytes\n       4  0x000000 is deepest at 0x000000\n"
 for short, exit_code in (0, 0), (1, 4):
@@ -26,12 +26,9 @@ end = f"{4 * len(words):#08x}"
 assert result.returncode == 1, (result.returncode, result.stderr)
 assert result.stdout.decode().split("\n\n")[1:] == [f"problems:\n  {end} in {end}: the word isn't an instruction\n"]
 
-# Each task has a recursion with a size of 1,000,000. Only twenty can be searched, and choosing the
-# one that's left out doesn't change its block.
-words, tasks = [], ""
-for pair in range(0, 20 * 21, 20):
-    words += [op(BRANCH, pair + 8), op(CALL, pair + 12), op(RET), op(CALL, pair), op(RET)]
-    tasks += f"task {pair:#x}\nlimit {pair:#x} 499\nlimit {pair + 12:#x} 999\n"
+# Each task has its own recursion, and choosing the one that isn't searched doesn't change its block.
+words, entries, limits = largest_searches(21, is_nested=False)
+tasks = "".join(f"task {entry:#x}\n" for entry in entries) + limits
 [block] = [it for it in run(words, tasks).stdout.decode().split("\n\n") if "several limits" in it]
 result = run(words, tasks, "--only", block.split()[1].rstrip(":"))
 assert (result.returncode, result.stdout.decode().splitlines()) == (0, block.splitlines()), result
