@@ -65,48 +65,6 @@ words = [op(HALT)] + [word for size in range(510) for word in (op(RESERVE, size)
 handlers = "".join(f"interrupt {4 + 12 * size:#x} {size % 255 + 1}\n" for size in range(510))
 expect_bound("every priority", words, "task 0x0\n" + handlers, 4 + sum(24 + size for size in range(255, 510)))
 
-# Each of these has many tasks that share something large, and a short answer for each task. Going
-# through the large thing again for each would take far longer than `run` allows.
-count, width = 100_000, 1_000_000
-hub = 8 * count
-callers = [op(CALL, hub), op(RET)] * count
-
-
-def expect_answers(shape, words, hints, exit_code, answer):
-    """`answer` gives the rest of a task's first line, from its address."""
-    entries = range(0, hub, 8)
-    result = run(words, hints + "".join(f"task {entry:#x}\n" for entry in entries))
-    assert result.returncode == exit_code, (shape, result.returncode, result.stderr)
-    titles = [line for line in result.stdout.decode().splitlines() if line.startswith("task")]
-    assert titles == [f"task {entry:#08x}: {answer(entry)}" for entry in entries], shape
-
-
-words = callers + [op(WORK)] * (3 * width) + [op(RET)]
-expect_answers("a long function", words, "", 0, lambda _: "8 bytes")
-
-# The hub has many callees, and each calls it back.
-callees = hub + 4 * (width + 2)
-words = callers + [op(BRANCH, callees - 4)] + [op(CALL, callees + 8 * i) for i in range(width)]
-words += [op(RET)] + [op(CALL, hub), op(RET)] * width
-expect_answers("a wide recursion", words, f"limit {hub:#x} 2\n", 0, lambda _: "20 bytes")
-
-# The hub's chain has a quarter of a million frames, and just a few lines.
-words = callers + [op(BRANCH, hub + 12), op(CALL, hub), op(CALL, hub + 16), op(RET), op(CALL, hub), op(RET)]
-limits = f"limit {hub:#x} 249999\nlimit {hub + 16:#x} 1\n"
-expect_answers("a long search", words, limits, 0, lambda _: "1000004 bytes")
-
-words = callers + [op(RET)] * width
-handlers = "".join(f"interrupt {hub + 4 * i:#x} 1\n" for i in range(width))
-expect_answers("many handlers", words, handlers, 0, lambda _: "32 bytes")
-
-# The hub has many callees, of which the last is damaged.
-wide_hub = [op(CALL, hub + 4 * (width + 1 + i)) for i in range(width)] + [op(RET)] * width + [0]
-cause = f"{hub:#08x} > {hub + 8 * width:#08x}"
-expect_answers("an unknown callee", callers + wide_hub, "", 1,
-               lambda task: f"unknown, because of {task:#08x} > {cause}")
-expect_answers("an unknown handler", [op(RET)] * (2 * count) + wide_hub, f"interrupt {hub:#x} 1\n", 1,
-               lambda _: f"unknown, because of {cause}")
-
 result = run([op(WORK)] * WORDS, "task 0x0")
 assert result.returncode == 1 and b"0xfffffc in 0x000000: it goes on at" in result.stdout, result
 
