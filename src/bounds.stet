@@ -113,6 +113,8 @@ pub fn Bounds.of(self, id: FunctionId) -> ByteCount? {
   if @figures[id].is_known { @figures[id].bound } else { none }
 }
 
+pub fn Bounds.is_any_unknown(self) -> Bool { not @causes.is_empty() }
+
 // Adds the frames that are responsible for a function's bound.
 pub fn Bounds.add_frames(self, start: FunctionId, edit chain: Chain) {
   proved require start < @figures.size and @figures[start].is_known

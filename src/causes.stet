@@ -43,6 +43,8 @@ pub fn Causes.new(functions: [Function], calls: graph.Graph) -> Causes {
   Causes { by_function: causes }
 }
 
+pub fn Causes.is_empty(self) -> Bool { @by_function.is_empty() }
+
 pub fn Causes.has(self, id: FunctionId) -> Bool { @by_function.has(id) }
 
 pub fn Causes.path_to_problem(self, start: FunctionId) -> List<FunctionId> {

@@ -112,7 +112,11 @@ fn judge_stacks(setup: Setup, found: Analysis) -> List<Outcome> {
       are_sizes_enough(image, setup, stacks[..index])
     }
 
-    (bound, given) = (found.bound(stack), setup.sizes.get(stack))
+    // With millions of tasks, it pays not to look up a bound that can't give an outcome.
+    given = setup.sizes.get(stack)
+    if given is none and not found.checked.bounds.is_any_unknown() { continue }
+
+    bound = found.bound(stack)
     if outcome.judge(stack, bound, given) is some(it) { outcomes.push(it) }
     if bound is some(needed) and given is some(size) {
       proof machine.more_is_enough(
