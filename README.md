@@ -1,14 +1,46 @@
 # stackdepth
 
-Bounds each task's stack use from its machine code, for an invented processor called the Wren. It
-allows for calls, tail calls, limited recursion and interrupts that nest by priority, and prints the
-call chain responsible. It also bounds interrupt stacks, and checks the sizes that you've allocated.
+On a small controller, a stack that's too short corrupts memory, and one that's too long wastes it.
+stackdepth reads a program's machine code and tells you the most stack that each task can use, along
+with the chain of calls that's responsible. It allows for calls, tail calls, limited recursion and
+interrupts that nest by priority. It can also bound interrupt stacks, and check the sizes that you've
+allocated. The code is for an invented processor called the Wren.
+
+## A first example
+
+You give the command two files. The *image* is the processor's memory. The *task file* says what the
+image can't, such as where the tasks and the interrupt handlers start.
+
+examples/logger.hex is a data logger's image, written in hex with comments. This is its task file,
+examples/logger.tasks:
+
+    function control  0x00
+    function idle     0x10
+    function store    0x18
+    function parse    0x20
+    function checksum 0x34
+    function transmit 0x40
+    function uart     0x50
+    function tick     0x60
+
+    task control
+    task idle
+
+    interrupt uart 1
+    interrupt tick 2
+
+    targets 0x08 store transmit
+    limit parse 4  # A record nests at most four deep.
+
+Its last two lines say where the indirect call at 0x08 can go, and how deep the recursion gets. From
+the top of the project, these commands build the program as tmp/main, turn the hex into an image, and
+run the program on it:
 
     stet build
     sed 's/#.*//' examples/logger.hex | xxd -r -p > tmp/logger.bin
     tmp/main tmp/logger.bin examples/logger.tasks
 
-That prints a block like this for each task. The numbers on the left add up to the bound.
+The last command prints a block for each task:
 
     task control: 208 bytes
           12  control calls parse at 0x000004
@@ -21,23 +53,42 @@ That prints a block like this for each task. The numbers on the left add up to t
           20  interrupt at priority 2 enters tick
            4  tick is deepest at 0x000060
 
-It exits with 0 if every stack has a bound and every size that you gave is enough, 1 if any is
-unknown, 2 if the input can't be used, 3 if the output couldn't be written, and 4 if any size is
-short, even if something is unknown.
+    task idle: 72 bytes
+           4  idle is deepest at 0x000010
+          20  interrupt at priority 1 enters uart
+          20  uart calls store at 0x000054
+           4  store is deepest at 0x000018
+          20  interrupt at priority 2 enters tick
+           4  tick is deepest at 0x000060
+
+The first line of a block gives the task's *bound*, so control needs a stack of 208 bytes. The other
+lines are the frames on the stack at its worst moment, outermost first, and the numbers on the left add
+up to the bound. `(3 x 28)` means that a frame of 28 bytes is there three times.
+
+If the command can't be sure of a bound, it says that the answer is unknown, and why. Take the `limit`
+line out of the task file to see that.
+
+| Exit code | Meaning |
+|-|-|
+| 0 | Every stack has a bound, and every size that you gave is enough. |
+| 1 | Some stack is unknown. |
+| 2 | The input can't be used. |
+| 3 | The output couldn't be written. |
+| 4 | Some size is short, whether or not any stack is unknown. |
 
 ## The task file
 
 | Line | Meaning |
 |-|-|
-| `function NAME ADDRESS` | Names a function, for the other lines and the report. Names are optional. |
+| `function NAME ADDRESS` | The other lines and the report can call the function by this name. Names are optional. |
 | `task FUNCTION` | A task starts here. There has to be at least one. |
-| `interrupt FUNCTION PRIORITY` | A handler, with a priority from 1 to 255. |
-| `targets ADDRESS TARGET...` | Everywhere that the indirect call or jump at ADDRESS can go. |
+| `interrupt FUNCTION PRIORITY` | A handler starts here, and has a priority from 1 to 255. |
+| `targets ADDRESS TARGET...` | The indirect call or jump at ADDRESS can only go to these targets. |
 | `limit FUNCTION COUNT` | The function appears at most COUNT times in one call chain, even counting the times that it left by a tail call. A task and each handler count separately. |
 | `assume FUNCTION BYTES` | The function uses at most BYTES of its caller's stack, including its return address and whatever it calls, and it may return. |
-| `assume FUNCTION BYTES noreturn` | The same, but the function never returns. |
+| `assume FUNCTION BYTES noreturn` | This says the same, except that the function never returns. |
 | `stack NAME from PRIORITY` | Handlers of this priority and above run on the interrupt stack NAME, until the next higher stack's priority. No function or other stack may have that name. |
-| `size WHAT BYTES` | The allocation of a task, by name or address, or of an interrupt stack. |
+| `size WHAT BYTES` | You've allocated BYTES to this interrupt stack, or to this task, which is given by name or address. |
 
 An address is written as `0x1a0`, and a FUNCTION or a TARGET is a name or an address. BYTES is a
 decimal number from 4 to 2^32 - 1. Lines can be in any order, and `#` starts a comment. Target lists,
@@ -85,7 +136,14 @@ each block with a size, in the same order.
 
 ## An example with a kernel
 
-Apart from its `function` lines, examples/kernel.tasks says:
+This is examples/kernel.tasks, which has an assumed function, an interrupt stack and sizes:
+
+    function control 0x00
+    function idle    0x10
+    function parse   0x18
+    function yield   0x24
+    function uart    0x34
+    function adc     0x44
 
     task control
     task idle
@@ -232,6 +290,12 @@ go either way, and stores are assumed not to overwrite code or return addresses.
 
 ## What's proved, checked and tested
 
+`stet prove --thorough` checks the proofs, and `stet test --thorough --scripts` runs all the tests.
+
+In short, it's proved that a bound which the command gives is enough, and that exit 0 means that your
+sizes are, so long as the task file is true and was read rightly. That a bound is no higher than it
+has to be is only tested.
+
 The proofs are about src/machine.stet, a model of the processor above. A stack is *enough* if it never
 overflows there, on any path and with any nesting of handlers, each at any point of its own code. The
 model takes these as given:
@@ -245,7 +309,7 @@ The proofs start from the image's bytes, and from the task file as it was read. 
 rightly is only tested. So is the report's text, except that a block's first line is proved to give
 its bound.
 
-**Proved, by way of checks on every run**
+### Proved, by way of checks on every run
 
 The *walk* follows the code to find each function's frame and calls, and the *solver* adds them up.
 Neither is proved right. Their results are checked on every run, and the proof is that whatever passes
@@ -268,7 +332,8 @@ The checks don't rule out an answer that's too cautious. That a task's or a hand
 higher than it has to be is only tested. So is that it's unknown in exactly the cases listed under
 "When the answer is unknown".
 
-**Proved outright**
+### Proved outright
+
 - Every word of the image is decoded as the table of opcodes says.
 - Parsing the task file's bytes always ends, and never panics.
 - A walk that isn't refused has kept to its limit on code, counted as under "Too much code". That the
@@ -280,43 +345,55 @@ higher than it has to be is only tested. So is that it's unknown in exactly the 
 
 No proof covers running out of memory.
 
-**Tested**
-- The command runs on random programs with up to three tasks and any priorities, and an emulator runs
-  them down every path, with interrupts. It never goes over a printed bound. It meets the bound
-  exactly if there are no limits. With limits it does so if the chain has no warning, and each call
-  can be skipped without skipping any other code. A well-formed program is unknown exactly when it can
-  reach a cycle with no limit.
-- With random assumptions, some with `noreturn`, and interrupt stacks, the emulator never goes over
-  any stack's bound, and meets it exactly if there are no limits. An interrupt stack is unknown just
-  as a bounded task would be. Sizes just below, at and above each bound get the right lines and exit
-  code.
-- What `--only` shows is only tested. On random programs, it prints just the chosen parts of the full
-  report, has the same exit code, and names a stack that causes any exit of 1 or 4. It's also run on a
-  full image with 100,000 tasks left out, and on a task whose recursion isn't searched because of
-  other tasks' recursions.
-- The emulator confirms each printed frame's size, address and callee. The frames form one call chain
-  that keeps the limits, except in a recursion that the chain warns of, which has to be above the
-  ceiling. In one that's searched, each call has one line, in an order in which a chain first makes
-  them. In any other, a function has at most three lines in the chain of a task or a handler.
-- With more limits than the emulator can run, a bound within the ceiling is that of a plain search of
-  every call. Adding a limit never raises a bound, unless the new report warns. Both ceilings are
-  tried from each side.
-- With random names and limits, a limit by name is refused just where its address has several names.
-- A task that's unknown for lack of a limit is given a shortest series of calls to a cycle.
-- On random programs, the walk follows no code, and lists no problem, that a slow model can't reach.
-  In that model, a path ends at a missing target list, and at a function that never returns.
-- src/machine.stet follows the emulator down random paths, without interrupts.
-- Images of raw bytes, and damaged images and task files, get answers or a reason. However a line of
-  the task file ends, the next one is read or the file is refused. Long words are cut in every kind
-  of line, and bytes that aren't UTF-8 are refused at the right line.
-- Task files of 256 MiB, one byte more, and endless zeros. The worst that was tried, one target list
-  that fills the file, took 7 s and 4.4 GB.
-- Each reason for an unknown answer, each mistake in a task file, and that a function is analyzed once
-  though 2^80 paths or 100,000 tasks lead to it, whether or not it has a bound.
-- Full images of 16 MiB. On four cores, one with 130,000 functions took 0.25 s and 150 MB, of which
-  the walk's check costs 0.07 s and 40 MB. The worst of test/large.py, a cycle through two million
-  functions, took 2 to 3 s and 1.3 GB.
-- Two million assumed functions, and 255 interrupt stacks with 255,000 handlers, tasks and sizes.
-- Searches and shared code at their limits. Twenty searches with a size of 1,000,000 took 0.5 s and
-  330 MB. Following 20,000,000 of shared code, to an answer or a refusal, took 3 to 4 s and 0.9 GB if
-  it was all `work`. The worst that was tried, with a problem at every instruction, took 9 s and 1.9 GB.
+### Only tested
+
+Most tests run the whole command on random programs. They compare its report with an emulator, which
+shares no code with it and runs each program down every path, with interrupts.
+
+- **Bounds aren't too high.** The emulator never goes over a printed bound, and meets it exactly if
+  there are no limits. With limits it does so if the chain has no warning, and each call can be skipped
+  without skipping any other code. Larger recursions are compared with a plain search of every call.
+  Adding a limit never raises a bound, unless the new report warns.
+- **The printed chain is real.** The emulator confirms each frame's size, address and callee. Unless
+  the block warns, the frames form one call chain that keeps the limits, in the order that "Recursion"
+  describes.
+- **An answer is only unknown for a reason.** A well-formed program is unknown exactly when it can
+  reach a cycle with no limit, and the report gives a shortest series of calls to one. Each other reason
+  has an example. The walk follows no code, and lists no problem, that a slow model can't reach.
+- **Sizes and `--only` are reported rightly.** Sizes just below, at and above each bound get the right
+  lines and exit code. `--only` prints just the chosen parts of the full report, has the same exit code,
+  and names a stack that causes any exit of 1 or 4.
+- **Bad input gets a reason.** Each mistake in a task file has an example. Random bytes, and damaged
+  images and task files, get answers or a reason. However a line ends, the next one is read or the file
+  is refused.
+- **The model is the processor.** src/machine.stet follows the emulator down random paths, without
+  interrupts.
+- **Large input is handled.** A function is analyzed once, though 2^80 paths or 100,000 tasks lead to
+  it. The scripts in test/ try the limits on the image, the task file, searches and code to follow, from
+  each side.
+
+These are rough costs on four cores.
+
+| Input | Time | Memory |
+|-|-|-|
+| A full image of 16 MiB, with 130,000 functions | 0.25 s | 150 MB |
+| A full image, with a cycle through two million functions | 2 to 5 s | 1.3 GB |
+| Twenty searches with a size of 1,000,000 | 0.5 s | 330 MB |
+| 20,000,000 of shared code, all `work` | 3 to 5 s | 0.9 GB |
+| The same, with a problem at every instruction | 9 s | 1.9 GB |
+| One target list that fills a task file of 256 MiB | 7 s | 4.4 GB |
+
+## Finding your way in the code
+
+src/main.stet is the command, and its work goes through these steps, each in its own files in src/.
+1. task_file.stet reads the task file into the `Setup` of setup.stet.
+2. walk.stet follows the code, which isa.stet decodes, and coverage.stet checks what it found.
+3. bounds.stet is the solver. It leaves a recursion to search.stet or charges.stet, and the reason for an
+   unknown answer to causes.stet. certificate.stet checks its figures.
+4. pileup.stet finds the worst nesting of handlers, and analysis.stet adds that to give each stack's bound.
+5. outcome.stet compares the bounds with the sizes and chooses the exit code, and report.stet words it
+   all. choice.stet says what `--only` shows.
+
+The checks, machine.stet, the emulator and the tests' slow models repeat some of this logic on purpose.
+If one shared its code with what it checks, a single slip would change both. NOTES.md lists the rules
+that any change has to keep.

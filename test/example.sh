@@ -12,6 +12,14 @@ expect_exit() {
   [ "$code" = "$expected" ] || { echo "$*: exited with $code, not $expected: $(cat err)"; exit 1; }
 }
 
+# README.md shows these files in full, as indented blocks.
+for file in logger.tasks logger.out kernel.tasks kernel.out; do
+  case $(cat "$examples/../README.md") in
+    *"$(sed 's/^./    &/' "$examples/$file")"*) ;;
+    *) echo "README.md doesn't show all of examples/$file"; exit 1 ;;
+  esac
+done
+
 sed 's/#.*//' "$examples/logger.hex" | xxd -r -p > logger.bin
 expect_exit 0 out logger.bin "$examples/logger.tasks"
 diff "$examples/logger.out" out
