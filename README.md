@@ -356,7 +356,8 @@ shares no code with it and runs each program down every path, with interrupts.
   Adding a limit never raises a bound, unless the new report warns.
 - **The printed chain is real.** The emulator confirms each frame's size, address and callee. Unless
   the block warns, the frames form one call chain that keeps the limits, in the order that "Recursion"
-  describes.
+  describes. Outside a recursion that's searched, a function has at most three lines in the chain of a
+  task or a handler.
 - **An answer is only unknown for a reason.** A well-formed program is unknown exactly when it can
   reach a cycle with no limit, and the report gives a shortest series of calls to one. Each other reason
   has an example. The walk follows no code, and lists no problem, that a slow model can't reach.
